@@ -1,0 +1,19 @@
+# Notes
+
+## Open questions
+- **Is loading a poisoned link the same as following it?** Decided: no. `length(append(a, b))` copies
+  every head and looks at none, so a poisoned link can be loaded and stored. Any use of the object
+  behind it fails.
+- **How small is a "small" automaton?** Decided: up to 32 states, so that an object's mask fits in its
+  header. A larger one is refused. A heap can have any number of automata.
+- **What is "plain reachability" after an earlier collection?** Decided: plain tracing of the heap as
+  it is now. An object that was freed early counts once, in the report of the collection that freed it.
+
+## Rules that must always hold
+1. Every path that a root permits reads the same values after a collection as before it.
+2. An object that several roots share keeps whatever any of them may need.
+3. Nothing survives that plain tracing would free, or that no permitted path reaches.
+4. A link that no path can take is poisoned, and following it gives a clear error.
+5. A link never leads to some other object that has taken its target's place.
+6. The report says exactly how much more was freed than plain tracing would have freed.
+7. A call that's refused changes nothing.
