@@ -1,0 +1,21 @@
+// Why a heap refused a call. A call that fails has changed nothing.
+pub type Error =
+  // The link was cut by a collection. `cut_at` is a field, such as "Cons.head", or "a root".
+  | poisoned(cut_at: Text)
+  // The link was read before the latest collection, which may have moved or freed its object.
+  | stale_link
+  | no_such_field(shape: Text, index: Int)
+  | wrong_field_count(shape: Text, expected: Size, given: Size)
+
+pub Error is Shown {
+  fn text(self) -> Text {
+    match self {
+      :poisoned(cut_at) =>
+        "followed a poisoned link: a collection cut it at {cut_at}, as no permitted path took it"
+      :stale_link => "the link is from before the last collection: read it again from a root"
+      :no_such_field(shape, index) => "{shape} has no field {index}"
+      :wrong_field_count(shape, expected, given) =>
+        "{shape} has {expected.with_noun("field", "fields")}, but was given {given}"
+    }
+  }
+}

@@ -1,0 +1,62 @@
+// The kinds of object that a heap holds, and where an object's fields are.
+//
+// A record is a header and then its fields. An array is a header, a length and then its items.
+import ./word { Address }
+
+// A kind of object, such as a cons cell. Use it only with the heap that it came from.
+pub type Shape { internal id: u32 }
+
+pub Shape is Equal
+
+// Numbers the fields of all the shapes in one series. All of an array's items share one id.
+pub type FieldId = Size
+
+// Stands for a root, where a link that isn't in any object needs a FieldId.
+pub const root_field: FieldId = 0
+
+pub data Layout { first_field: FieldId, field_ids: Size, is_array: Bool }
+
+// An object's fields are the words in start..end.
+pub data Extent { start: Size, end: Size, layout: Layout }
+
+// `at` is the field's position in the heap.
+pub fn Extent.field_id(self, at: Size) -> FieldId {
+  if @layout.is_array { @layout.first_field } else { @layout.first_field + (at - @start) }
+}
+
+pub type Shapes { layouts: List<Layout>, names: List<Text>, pub readonly field_names: List<Text> }
+
+pub fn Shapes.new() -> Shapes { Shapes { layouts: [], names: [], field_names: ["a root"] } }
+
+pub fn Shapes.add_record(edit self, name: Str, fields: [Str]) -> Shape {
+  @add(name, fields.map(field => "{name}.{field}"), is_array: false)
+}
+
+pub fn Shapes.add_array(edit self, name: Str) -> Shape {
+  @add(name, ["an item of {name}"], is_array: true)
+}
+
+fn Shapes.add(edit self, name: Str, take field_names: List<Text>, is_array: Bool) -> Shape {
+  shape = Shape { id: u32(@layouts.size) }
+  @layouts.push(Layout { first_field: @field_names.size, field_ids: field_names.size, is_array })
+  @names.push(name)
+  @field_names.append(field_names)
+  shape
+}
+
+pub fn Shapes.layout(self, shape: Shape) -> Layout { @layouts[shape.id] }
+
+pub fn Shapes.name(self, shape: Shape) -> Str { @names[shape.id] }
+
+pub fn header_for(shape: Shape) -> u64 { word.header(shape.id) }
+
+pub fn shape_in(header: u64) -> Shape { Shape { id: word.shape(header) } }
+
+pub inline fn Shapes.extent(self, words: [u64], address: Address) -> Extent {
+  layout = @layout(shape_in(words[address]))
+  if layout.is_array {
+    Extent { start: address + 2, end: address + 2 + Int(words[address + 1]), layout }
+  } else {
+    Extent { start: address + 1, end: address + 1 + layout.field_ids, layout }
+  }
+}
