@@ -3,13 +3,20 @@
 
 pub module
 
+import ./core/automata { Automata }
 import ./core/errors
 import ./core/shapes { Shapes }
 import ./core/word { Address }
 
+pub type StateCount = automata.StateCount
+
+pub type Automaton = automata.Automaton
 pub type Error = errors.Error
+pub type Label = automata.Label
 pub type Number = word.Number
+pub type Paths = automata.Paths
 pub type Shape = shapes.Shape
+pub type Transition = automata.Transition
 
 // What a field or a root holds.
 pub type Value = nil | number(Number) | link(Link)
@@ -20,9 +27,16 @@ pub type Value = nil | number(Number) | link(Link)
 // can be loaded and stored, but a call that needs its object fails with :poisoned.
 pub type Link { bits: u64, collections: Int }
 
-pub type Heap { words: List<u64>, shapes: Shapes, pub readonly collections: Int }
+pub type Heap {
+  words: List<u64>,
+  shapes: Shapes,
+  automata: Automata,
+  pub readonly collections: Int,
+}
 
-pub fn Heap.new() -> Heap { Heap { words: [], shapes: Shapes(), collections: 0 } }
+pub fn Heap.new() -> Heap {
+  Heap { words: [], shapes: Shapes(), automata: Automata(), collections: 0 }
+}
 
 // The bytes that all the objects take, including those that a collection would free.
 pub fn Heap.used_bytes(self) -> Int { @words.size * word.bytes }
@@ -34,6 +48,14 @@ pub fn Heap.add_record(edit self, name: Str, fields: [Str]) -> Shape {
 
 // Declares a kind of object that can have any number of fields.
 pub fn Heap.add_array(edit self, name: Str) -> Shape { @shapes.add_array(name) }
+
+// Declares a state machine for roots to use. Its states go from 0 to the highest that's mentioned,
+// which can be up to 31. With no transitions, it keeps a root's own object and nothing beyond it.
+pub fn Heap.add_automaton(edit self, transitions: [Transition]) -> Automaton fails Error {
+  claim if fails { identical(self, old self) }
+
+  @automata.add(transitions, @shapes)
+}
 
 // Makes an object. This never starts a collection, so every link stays valid.
 pub fn Heap.allocate(edit self, shape: Shape, fields: [Value]) -> Link fails Error {

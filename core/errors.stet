@@ -1,3 +1,5 @@
+import ./word { max_states }
+
 // Why a heap refused a call. A call that fails has changed nothing.
 pub type Error =
   // The link was cut by a collection. `cut_at` is a field, such as "Cons.head", or "a root".
@@ -6,6 +8,8 @@ pub type Error =
   | stale_link
   | no_such_field(shape: Text, index: Int)
   | wrong_field_count(shape: Text, expected: Size, given: Size)
+  | state_out_of_range(Int)
+  | array_item_in_label(shape: Text)
 
 pub Error is Shown {
   fn text(self) -> Text {
@@ -16,6 +20,10 @@ pub Error is Shown {
       :no_such_field(shape, index) => "{shape} has no field {index}"
       :wrong_field_count(shape, expected, given) =>
         "{shape} has {expected.with_noun("field", "fields")}, but was given {given}"
+      :state_out_of_range(state) =>
+        "an automaton's states go from 0 to {max_states - 1}, so it can't have a state {state}"
+      :array_item_in_label(shape) =>
+        "an automaton can't tell the items of the array {shape} apart: use :every_field"
     }
   }
 }

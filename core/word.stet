@@ -19,6 +19,7 @@ pub type Address = Size
 // A set of automaton states, with a bit for each.
 pub type States = u32
 
+pub const max_states = 32
 pub const bytes = 8
 pub const nil: u64 = 0
 

@@ -1,0 +1,37 @@
+import livegc { Heap, Paths, Transition }
+
+test "an automaton has states up to the highest that it mentions" {
+  var heap = Heap()
+  expect heap.add_automaton([]).state_count == 1
+  expect heap.add_automaton([Transition(2, :anything, 0)]).state_count == 3
+  expect heap.add_automaton([Transition(0, :anything, 31)]).state_count == 32
+}
+
+test "a state that doesn't fit in a mask is refused" {
+  var heap = Heap()
+  state = each(-1, 32, Int.max_value())
+  expect heap.add_automaton([Transition(state, :anything, 0)]) fails :state_out_of_range(_)
+  expect heap.add_automaton([Transition(0, :anything, state)]) fails :state_out_of_range(_)
+}
+
+test "a label can only single out a field that a record has" {
+  var heap = Heap()
+  pair = heap.add_record("Pair", ["left", "right"])
+  vector = heap.add_array("Vector")
+
+  outside = Transition(0, :field(pair, each(-1, 2)), 0)
+  expect heap.add_automaton([outside]) fails :no_such_field("Pair", _)
+
+  item = Transition(0, :field(vector, 0), 0)
+  expect heap.add_automaton([item]) fails :array_item_in_label("Vector")
+}
+
+test "adding an automaton again gives the same one" {
+  var heap = Heap()
+  cons = heap.add_record("Cons", ["head", "tail"])
+  spine = heap.add_automaton([Transition(0, :field(cons, 1), 0)]).paths()
+
+  expect heap.add_automaton([Transition(0, :field(cons, 0), 0)]).paths() != spine
+  expect heap.add_automaton([Transition(0, :field(cons, 1), 0)]).paths() == spine
+  expect heap.add_automaton([Transition(0, :anything, 0)]).paths() == Paths.everything()
+}
