@@ -5,6 +5,7 @@ pub module
 
 import ./core/automata { Automata }
 import ./core/errors
+import ./core/roots { Roots }
 import ./core/shapes { Shapes }
 import ./core/word { Address }
 
@@ -15,6 +16,7 @@ pub type Error = errors.Error
 pub type Label = automata.Label
 pub type Number = word.Number
 pub type Paths = automata.Paths
+pub type Root = roots.Root
 pub type Shape = shapes.Shape
 pub type Transition = automata.Transition
 
@@ -31,11 +33,12 @@ pub type Heap {
   words: List<u64>,
   shapes: Shapes,
   automata: Automata,
+  roots: Roots,
   pub readonly collections: Int,
 }
 
 pub fn Heap.new() -> Heap {
-  Heap { words: [], shapes: Shapes(), automata: Automata(), collections: 0 }
+  Heap { words: [], shapes: Shapes(), automata: Automata(), roots: Roots(), collections: 0 }
 }
 
 // The bytes that all the objects take, including those that a collection would free.
@@ -92,9 +95,7 @@ pub fn Heap.get(self, object: Link, index: Int) -> Value fails Error {
 pub fn Heap.follow(self, object: Link, index: Int) -> Link? fails Error {
   claim if succeeds and result is some(target) { not target.is_poisoned() }
 
-  :link(target) = @get(object, index) else return none
-  _ = @address(target)
-  target
+  @target(@get(object, index))
 }
 
 pub fn Heap.set(edit self, object: Link, index: Int, value: Value) fails Error {
@@ -120,6 +121,74 @@ pub fn Heap.field_count(self, object: Link) -> Size fails Error {
 pub fn Heap.is_same(self, a: Link, b: Link) -> Bool fails Error { @address(a) == @address(b) }
 
 pub fn Link.is_poisoned(self) -> Bool { word.is_poison(@bits) }
+
+// Holds a value across collections, along with whatever `paths` can reach from it.
+pub fn Heap.add_root(edit self, value: Value, paths: Paths) -> Root fails Error {
+  claim if fails { identical(self, old self) }
+
+  @check_fresh(value)
+  @roots.add(encode(value), paths)
+}
+
+pub fn Heap.remove_root(edit self, root: Root) fails Error {
+  claim if fails { identical(self, old self) }
+
+  @roots.remove(root)
+}
+
+// Returns a root's value. After a collection, this is where fresh links come from.
+pub fn Heap.get_root(self, root: Root) -> Value fails Error {
+  @decode(@roots.slots[@roots.find(root)].bits)
+}
+
+// Returns the object that a root links to, or none if it holds nil or a number.
+pub fn Heap.follow_root(self, root: Root) -> Link? fails Error {
+  claim if succeeds and result is some(target) { not target.is_poisoned() }
+
+  @target(@get_root(root))
+}
+
+// Gives a root another value. Its paths stay as they are.
+pub fn Heap.set_root(edit self, root: Root, value: Value) fails Error {
+  claim if fails { identical(self, old self) }
+
+  at = @roots.find(root)
+  @check_fresh(value)
+  @roots.slots[at].bits = encode(value)
+}
+
+pub fn Heap.paths_of(self, root: Root) -> Paths fails Error {
+  @roots.slots[@roots.find(root)].paths
+}
+
+// Says what may be followed from a root from now on. Wider paths don't bring back what was freed.
+pub fn Heap.set_paths(edit self, root: Root, paths: Paths) fails Error {
+  claim if fails { identical(self, old self) }
+
+  at = @roots.find(root)
+  @roots.slots[at].paths = paths
+}
+
+// Replaces a root's object by one of its fields, and steps the root's automaton along that field.
+pub fn Heap.advance(edit self, root: Root, index: Int) fails Error {
+  claim if fails { identical(self, old self) }
+
+  object = @follow_root(root) else fail :not_an_object
+  at = @position(object, index)
+  field = @shapes.extent(@words, @address(object)).field_id(at)
+  rest =
+    @automata.after(@paths_of(root), field) else fail :not_permitted(@shapes.field_names[field])
+
+  edit slot = @roots.slots[@roots.find(root)]
+  slot.bits = @words[at]
+  slot.paths = rest
+}
+
+fn Heap.target(self, value: Value) -> Link? fails Error {
+  :link(link) = value else return none
+  _ = @address(link)
+  link
+}
 
 // Every use of a link's object comes through here.
 fn Heap.address(self, link: Link) -> Address fails Error {

@@ -99,3 +99,14 @@ fn fields_of(label: Label, known: Shapes) -> List<FieldId?> fails Error {
     :anything => [none]
   }
 }
+
+// What's left of some paths once a field has been followed, or none if no path begins with it.
+pub fn Automata.after(self, paths: Paths, field: FieldId) -> Paths? {
+  var states: States = 0
+  for edge in @machines[paths.automaton].edges {
+    is_on_field = edge.field is none or edge.field == field
+    if is_on_field and (paths.states & only(edge.from)) != 0 { states |= only(edge.to) }
+  }
+
+  if states == 0 { none } else { Paths { ..paths, states } }
+}

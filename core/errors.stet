@@ -6,6 +6,10 @@ pub type Error =
   | poisoned(cut_at: Text)
   // The link was read before the latest collection, which may have moved or freed its object.
   | stale_link
+  | removed_root
+  // A root was asked to advance along a field that none of its paths begins with.
+  | not_permitted(field: Text)
+  | not_an_object
   | no_such_field(shape: Text, index: Int)
   | wrong_field_count(shape: Text, expected: Size, given: Size)
   | state_out_of_range(Int)
@@ -17,6 +21,9 @@ pub Error is Shown {
       :poisoned(cut_at) =>
         "followed a poisoned link: a collection cut it at {cut_at}, as no permitted path took it"
       :stale_link => "the link is from before the last collection: read it again from a root"
+      :removed_root => "the root has been removed"
+      :not_permitted(field) => "none of the root's paths begins with {field}"
+      :not_an_object => "the root holds nil or a number, so it has no fields"
       :no_such_field(shape, index) => "{shape} has no field {index}"
       :wrong_field_count(shape, expected, given) =>
         "{shape} has {expected.with_noun("field", "fields")}, but was given {given}"
