@@ -4,6 +4,7 @@
 pub module
 
 import ./core/automata { Automata }
+import ./core/collector
 import ./core/errors
 import ./core/roots { Roots }
 import ./core/shapes { Shapes }
@@ -182,6 +183,15 @@ pub fn Heap.advance(edit self, root: Root, index: Int) fails Error {
   edit slot = @roots.slots[@roots.find(root)]
   slot.bits = @words[at]
   slot.paths = rest
+}
+
+// Frees every object that no root's paths can reach, and poisons every link that none can take.
+// The survivors move, so each Link from before this call is stale.
+pub fn Heap.collect(edit self) {
+  claim @collections == old @collections + 1
+
+  @collections += 1
+  collector.collect(edit @words, edit @roots.slots, @shapes, @automata)
 }
 
 fn Heap.target(self, value: Value) -> Link? fails Error {

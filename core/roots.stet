@@ -12,6 +12,9 @@ pub Root is Equal
 // so the collector needn't tell it from a root.
 pub data Slot { bits: u64, paths: Paths, generation: Int }
 
+// Whether the program may still use an object through this root.
+pub fn Slot.is_followed(self) -> Bool { word.is_link(@bits) and @paths.states != 0 }
+
 pub type Roots { pub slots: List<Slot>, vacant: List<Size> }
 
 pub fn Roots.new() -> Roots { Roots { slots: [], vacant: [] } }

@@ -74,10 +74,16 @@ pub fn poison(cut_at: Size) -> u64 {
 
 pub fn origin(word: u64) -> Size { Int(word >> 3) }
 
-pub fn header(shape_id: u32, seen: States = 0) -> u64 {
-  claim shape(result) == shape_id and states(result) == seen
+pub fn header(shape_id: u32) -> u64 {
+  claim shape(result) == shape_id and states(result) == 0
 
-  (u64(seen) << 32) | u64(shape_id)
+  u64(shape_id)
+}
+
+pub fn with_states(word: u64, seen: States) -> u64 {
+  claim shape(result) == shape(word) and states(result) == seen
+
+  (u64(seen) << 32) | u64(shape(word))
 }
 
 pub fn shape(word: u64) -> u32 { u32.wrap(word) }

@@ -1,0 +1,117 @@
+import livegc { Error, Heap, Paths, Root, Transition }
+import ./lists { Lists, box_bytes, cell_at, cell_bytes, head, item_at, tail }
+
+test "a list that's only counted keeps its cells and loses its items" {
+  var heap = Heap()
+  lists = Lists(edit heap)
+  root = heap.add_root(lists.make(edit heap, 5), lists.spine)
+  heap.collect()
+
+  expect heap.used_bytes() == 5 * cell_bytes
+  expect heap.get(cell_at(heap, root, 4), tail) is :nil
+  expect item_at(heap, root, each(0..5)) fails :poisoned("Cons.head")
+}
+
+test "a shared list keeps whatever any of its roots may need" {
+  var heap = Heap()
+  lists = Lists(edit heap)
+  list = lists.make(edit heap, 5)
+  counter = heap.add_root(list, lists.spine)
+  first = heap.add_root(list, lists.first_item)
+  fourth = heap.add_root(:link(cell_at(heap, counter, 3)), lists.first_item)
+  heap.collect()
+
+  expect heap.used_bytes() == 5 * cell_bytes + 2 * box_bytes
+  expect item_at(heap, first, 0) == 0 and item_at(heap, fourth, 0) == 3
+  expect heap.is_same(cell_at(heap, counter, 3), cell_at(heap, fourth, 0))
+}
+
+test "an object that's reached again in a new state is traced again" {
+  var heap = Heap()
+  lists = Lists(edit heap)
+  (size, items_kept) = each((4, 2), (5, 5))  // Two laps of an odd ring meet every item.
+  root = heap.add_root(lists.make(edit heap, size), lists.even_items)
+  heap.set(cell_at(heap, root, size - 1), tail, heap.get_root(root))
+  heap.collect()
+
+  expect heap.used_bytes() == size * cell_bytes + items_kept * box_bytes
+  for index in 0..20 by 2 { expect item_at(heap, root, index) == index % size }
+}
+
+test "roots may use more states between them than one mask holds" {
+  var heap = Heap(), readers = List<(Int, Root)>()
+  lists = Lists(edit heap)
+  list = lists.make(edit heap, 40)
+  for index in 0..=30 by 2 {
+    skip = List.filled_by(index, state => Transition(state, :field(lists.cons, tail), state + 1))
+    nth_item = heap.add_automaton(skip + [Transition(index, :field(lists.cons, head), index + 1)])
+    readers.push((index, heap.add_root(list, nth_item.paths())))
+  }
+
+  heap.collect()
+  expect heap.used_bytes() == 31 * cell_bytes + 16 * box_bytes
+  for (index, root) in readers { expect item_at(heap, root, index) == index }
+}
+
+test "a link that no path takes is poisoned even if its target survives" {
+  var heap = Heap()
+  lists = Lists(edit heap)
+  root = heap.add_root(lists.make(edit heap, 1), lists.spine)
+  _ = heap.add_root(heap.get(cell_at(heap, root, 0), head), Paths.everything())
+  heap.collect()
+
+  expect heap.used_bytes() == cell_bytes + box_bytes
+  expect item_at(heap, root, 0) fails :poisoned("Cons.head")
+}
+
+test "a root with no paths loses its link, but not its number" {
+  var heap = Heap()
+  lists = Lists(edit heap)
+  list = heap.add_root(lists.make(edit heap, 3), Paths.nothing())
+  number = heap.add_root(:number(7), Paths.nothing())
+  heap.collect()
+
+  expect heap.used_bytes() == 0
+  expect heap.follow_root(list) fails :poisoned("a root")
+  expect heap.get_root(number) is :number(7)
+}
+
+test "a poisoned link can be copied, and still says where it was cut" {
+  var heap = Heap()
+  lists = Lists(edit heap)
+  root = heap.add_root(lists.make(edit heap, 1), lists.spine)
+  heap.collect()
+
+  box = heap.allocate(lists.box, [heap.get(cell_at(heap, root, 0), head)])
+  holder = heap.add_root(:link(box), Paths.everything())
+  heap.collect()
+  heap.advance(holder, 0)
+
+  :link(link) = heap.get_root(holder) else panic("poison looks like nil or a number")
+  expect link.is_poisoned()
+  expect heap.get(link, 0) fails :poisoned("Cons.head")
+  expect heap.set(link, 0, :nil) fails :poisoned("Cons.head")
+  expect heap.shape_of(link) fails :poisoned("Cons.head")
+  expect heap.field_count(link) fails :poisoned("Cons.head")
+  expect heap.is_same(link, link) fails :poisoned("Cons.head")
+  expect heap.advance(holder, 0) fails :poisoned("Cons.head")
+}
+
+test "a link from before a collection can be neither followed nor stored" {
+  var heap = Heap()
+  lists = Lists(edit heap)
+  stale = heap.allocate(lists.box, [:number(1)])
+  root = heap.add_root(lists.make(edit heap, 1), Paths.everything())
+  heap.collect()
+
+  expect heap.get(stale, 0) fails :stale_link
+  expect heap.set(stale, 0, :nil) fails :stale_link
+  expect heap.set(cell_at(heap, root, 0), head, :link(stale)) fails :stale_link
+  expect heap.allocate(lists.cons, [:nil, :link(stale)]) fails :stale_link
+  expect heap.allocate_filled(lists.box, 1, :link(stale)) fails :stale_link
+  expect heap.add_root(:link(stale), lists.spine) fails :stale_link
+  expect heap.set_root(root, :link(stale)) fails :stale_link
+}
+
+expect "{Error.poisoned("Cons.head")}"
+  == "followed a poisoned link: a collection cut it at Cons.head, as no permitted path took it"
