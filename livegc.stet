@@ -6,19 +6,21 @@ pub module
 import ./core/automata { Automata }
 import ./core/collector
 import ./core/errors
+import ./core/report
 import ./core/roots { Roots }
 import ./core/shapes { Shapes }
 import ./core/word { Address }
 
-pub type StateCount = automata.StateCount
-
+pub type Amount = report.Amount
 pub type Automaton = automata.Automaton
 pub type Error = errors.Error
 pub type Label = automata.Label
 pub type Number = word.Number
 pub type Paths = automata.Paths
+pub type Report = report.Report
 pub type Root = roots.Root
 pub type Shape = shapes.Shape
+pub type StateCount = automata.StateCount
 pub type Transition = automata.Transition
 
 // What a field or a root holds.
@@ -35,11 +37,20 @@ pub type Heap {
   shapes: Shapes,
   automata: Automata,
   roots: Roots,
+  // Includes the objects that a collection would free.
+  pub readonly object_count: Size,
   pub readonly collections: Int,
 }
 
 pub fn Heap.new() -> Heap {
-  Heap { words: [], shapes: Shapes(), automata: Automata(), roots: Roots(), collections: 0 }
+  Heap {
+    words: [],
+    shapes: Shapes(),
+    automata: Automata(),
+    roots: Roots(),
+    object_count: 0,
+    collections: 0,
+  }
 }
 
 // The bytes that all the objects take, including those that a collection would free.
@@ -187,11 +198,13 @@ pub fn Heap.advance(edit self, root: Root, index: Int) fails Error {
 
 // Frees every object that no root's paths can reach, and poisons every link that none can take.
 // The survivors move, so each Link from before this call is stale.
-pub fn Heap.collect(edit self) {
+pub fn Heap.collect(edit self) -> ignorable Report {
   claim @collections == old @collections + 1
 
   @collections += 1
-  collector.collect(edit @words, edit @roots.slots, @shapes, @automata)
+  done = collector.collect(edit @words, edit @roots.slots, @object_count, @shapes, @automata)
+  @object_count = done.kept.objects
+  done
 }
 
 fn Heap.target(self, value: Value) -> Link? fails Error {
@@ -232,6 +245,7 @@ fn Heap.start_object(edit self, shape: Shape, size: Size) -> Link {
   object = Link { bits: word.link(@words.size), collections: @collections }
   @words.push(shapes.header_for(shape))
   if @shapes.layout(shape).is_array { @words.push(u64(size)) }
+  @object_count += 1
   object
 }
 
