@@ -6,6 +6,7 @@ import ./shapes { Shapes, root_field }
 import ./survivors { Survivors }
 import ./trace { trace_paths }
 import ./word { Address }
+import ./worklist
 
 pub fn collect(
   edit words: List<u64>,
@@ -87,16 +88,21 @@ fn measure_useless(
   take pending: List<Address>,
 ) -> Amount {
   var objects = 0, size = 0
-  while pending.pop() is some(address) {
-    if survivors.has(address) or word.states(words[address]) != 0 { continue }
-    fields = shapes.extent(words, address)
-    words[address] = word.with_states(words[address], 1)
-    objects += 1
-    size += fields.end - address
-    for bits in words[fields.start..fields.end] {
-      if word.is_link(bits) { pending.push(word.address(bits)) }
-    }
-  }
+  worklist.drain(
+    edit pending,
+    edit words,
+    address => address,
+    (address, edit heap, edit more) => {
+      if survivors.has(address) or word.states(heap[address]) != 0 { return }
+      fields = shapes.extent(heap, address)
+      heap[address] = word.with_states(heap[address], 1)
+      objects += 1
+      size += fields.end - address
+      for bits in heap[fields.start..fields.end] {
+        if word.is_link(bits) { more.push(word.address(bits)) }
+      }
+    },
+  )
 
   Amount.of_words(objects, size)
 }

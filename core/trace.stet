@@ -9,6 +9,7 @@ import ./roots { Slot }
 import ./shapes { Shapes }
 import ./survivors { Survivors }
 import ./word { Address, States }
+import ./worklist
 
 data Visit { address: Address, states: States }
 
@@ -57,12 +58,26 @@ pub fn trace_paths(
 }
 
 fn Tracer.drain(edit self, edit words: [u64], shapes: Shapes, is_last_batch: Bool) {
-  while @pending.pop() is some(visit) { @visit(edit words, shapes, visit, is_last_batch) }
+  var stack = @pending.take()
+  worklist.drain(
+    edit stack,
+    edit words,
+    visit => visit.address,
+    (visit, edit heap, edit pending) => @visit(
+      edit heap,
+      edit pending,
+      shapes,
+      visit,
+      is_last_batch,
+    ),
+  )
+  @pending = stack
 }
 
 inline fn Tracer.visit(
   edit self,
   edit words: [u64],
+  edit pending: List<Visit>,
   shapes: Shapes,
   visit: Visit,
   is_last_batch: Bool,
@@ -85,7 +100,7 @@ inline fn Tracer.visit(
     states = @batch.step(new_states, fields.field_id(at))
     if states == 0 { continue }
     words[at] = word.taken(bits)
-    @pending.push(Visit { address: word.address(bits), states })
+    pending.push(Visit { address: word.address(bits), states })
   }
 }
 
