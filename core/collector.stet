@@ -19,10 +19,11 @@ pub fn collect(
 
   var cut_targets = List<Address>()
   mend_roots(edit roots, survivors, edit cut_targets)
-  kept_count = mend_objects(edit words, shapes, survivors, edit cut_targets)
+  mend_objects(edit words, shapes, survivors, edit cut_targets)
   poisoned_links = cut_targets.size
   extra = measure_useless(edit words, shapes, survivors, cut_targets)
 
+  kept_count = survivors.count()
   size_before = words.size
   survivors.slide(edit words)
   Report {
@@ -46,15 +47,13 @@ fn mend_roots(edit roots: [Slot], survivors: Survivors, edit cut_targets: List<A
 
 // Points each link that was taken at its target's new address, and poisons the rest. That includes
 // a link whose target survives by another path, so that a wrong automaton fails every time.
-// Returns the number of survivors.
 fn mend_objects(
   edit words: [u64],
   shapes: Shapes,
   survivors: Survivors,
   edit cut_targets: List<Address>,
-) -> Size {
-  var next: Size = 0, objects = 0
-  while survivors.next_from(next) is some(address) {
+) {
+  survivors.each(address => {
     fields = shapes.extent(words, address)
     words[address] = word.with_states(words[address], 0)
     for at in fields.start..fields.end {
@@ -66,12 +65,7 @@ fn mend_objects(
         words[at] = word.poison(fields.field_id(at))
       }
     }
-
-    next = fields.end
-    objects += 1
-  }
-
-  objects
+  })
 }
 
 fn moved(link: u64, survivors: Survivors) -> u64 {

@@ -5,18 +5,20 @@
 
 const block_size = 64
 
-// `kept_before` counts the bits of all the earlier blocks, once `finish` has been called.
-data Block { bits: u64, kept_before: Size }
+// `bits` has every word of a survivor, and `starts` has just its first. `kept_before` counts the
+// bits of all the earlier blocks, once `finish` has been called.
+data Block { bits: u64 = 0, starts: u64 = 0, kept_before: Size = 0 }
 
 pub type Survivors { blocks: List<Block> }
 
 pub fn Survivors.new(heap_size: Size) -> Survivors {
-  Survivors { blocks: List.filled(heap_size / block_size + 1, Block { bits: 0, kept_before: 0 }) }
+  Survivors { blocks: List.filled(heap_size / block_size + 1, Block {}) }
 }
 
-// Keeps the words in start..end.
+// Keeps the object whose words are start..end.
 pub inline fn Survivors.keep(edit self, start: Size, end: Size) {
   var index = start / block_size, from_start = ~bits_below(start)
+  @blocks[index].starts |= u64(1) << (start % block_size)
   while index < end / block_size {
     @blocks[index].bits |= from_start
     from_start = u64.max_value()
@@ -30,17 +32,19 @@ pub fn Survivors.has(self, at: Size) -> Bool {
   ((@blocks[at / block_size].bits >> (at % block_size)) & 1) == 1
 }
 
-// Returns the first word that's kept at or after `at`.
-pub inline fn Survivors.next_from(self, at: Size) -> Size? {
-  var index = at / block_size
-  var bits = @blocks[index].bits & ~bits_below(at)
-  while bits == 0 {
-    index += 1
-    bits = (try @blocks.get(index)).bits
+// Visits each survivor's address, in order. Taking the addresses from a bitmap is faster than
+// adding up the objects' sizes, as no visit has to wait for the one before.
+pub inline fn Survivors.each(self, visit: fn(Size)) {
+  for index, block in @blocks {
+    var rest = block.starts
+    while rest != 0 {
+      visit(index * block_size + rest.trailing_zeros())
+      rest &= rest - 1
+    }
   }
-
-  index * block_size + bits.trailing_zeros()
 }
+
+pub fn Survivors.count(self) -> Size { @blocks.sum(block => block.starts.count_ones()) }
 
 // Call this after the last `keep`, and before `new_position`.
 pub fn Survivors.finish(edit self) {

@@ -1,22 +1,26 @@
 // Lays out runs of garbage and survivors in turn, and checks each call against a list of positions.
 fn check_runs(runs: [(u8, u8)]) {
   size = runs.sum(((gap, length)) => Int(gap) + Int(length))
-  var survivors = Survivors(size), kept = List<Int>(), end = 0
+  var survivors = Survivors(size), kept = List<Int>(), starts = List<Int>(), end = 0
   for (gap, length) in runs {
     start = end + gap
     end = start + length
     survivors.keep(start, end)
+    starts.push_unique(start)
     for at in start..end { kept.push(at) }
   }
 
   survivors.finish()
   var rank = 0
   for at in 0..=size {
-    expect survivors.next_from(at) == kept.get(rank)
     expect survivors.has(at) == (kept.get(rank) == at)
     expect survivors.new_position(at) == rank
     if kept.get(rank) == at { rank += 1 }
   }
+
+  var visited = List<Int>()
+  survivors.each(start => visited.push(start))
+  expect visited == starts and survivors.count() == starts.size
 
   var words = List.filled_by(size, at => u64(at))
   survivors.slide(edit words)
