@@ -20,6 +20,7 @@ pub type Paths = automata.Paths
 pub type Report = report.Report
 pub type Root = roots.Root
 pub type Shape = shapes.Shape
+pub type State = automata.State
 pub type StateCount = automata.StateCount
 pub type Transition = automata.Transition
 
@@ -64,8 +65,8 @@ pub fn Heap.add_record(edit self, name: Str, fields: [Str]) -> Shape {
 // Declares a kind of object that can have any number of fields.
 pub fn Heap.add_array(edit self, name: Str) -> Shape { @shapes.add_array(name) }
 
-// Declares a state machine for roots to use. Its states go from 0 to the highest that's mentioned,
-// which can be up to 31. With no transitions, it keeps a root's own object and nothing beyond it.
+// Declares a state machine for roots to use. Its states can be numbered from 0 to 31. Low numbers
+// are faster, since more automata then fit in one trace. It lasts as long as the heap does.
 pub fn Heap.add_automaton(edit self, transitions: [Transition]) -> Automaton fails Error {
   claim if fails { identical(self, old self) }
 

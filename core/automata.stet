@@ -25,6 +25,7 @@ pub fn Transition.new(from: Int, label: Label, to: Int) -> Transition {
 // Use an Automaton and its Paths only with the heap that they came from.
 pub type Automaton { id: Size, pub readonly state_count: StateCount }
 
+pub type State = Int where 0 <= it < max_states
 pub type StateCount = Int where 1 <= it <= max_states
 
 // The paths that may be followed from a root: an automaton, and the states that it may be in.
@@ -33,28 +34,26 @@ pub type Paths { internal automaton: Size, internal states: States }
 pub Paths is Equal
 
 // The paths that begin in one state. One automaton can serve many roots, with a state for each.
-pub fn Automaton.paths(self, start: Int = 0) -> Paths {
-  require 0 <= start < @state_count
-
+pub fn Automaton.paths(self, start: State = 0) -> Paths {
+  // A state that no transition mentions has no way out, and no bit in this automaton's masks.
+  if start >= @state_count { return Paths.object_only() }
   Paths { automaton: @id, states: only(start) }
 }
 
-// A heap always has this automaton, which has one state and follows everything.
+// A heap always has these two automata, with one state each. One follows every field, and one none.
 const plain_automaton = 0
+const empty_automaton = 1
 
 // Keeps all that the root reaches, as a plain collector would.
 pub fn Paths.everything() -> Paths { Paths { automaton: plain_automaton, states: only(0) } }
 
+// Keeps the root's own object, with its shape and its numbers, and nothing beyond it.
+pub fn Paths.object_only() -> Paths { Paths { automaton: empty_automaton, states: only(0) } }
+
 // For a root that's never used again. Even its own link is poisoned.
 pub fn Paths.nothing() -> Paths { Paths { automaton: plain_automaton, states: 0 } }
 
-pub fn only(state: Int) -> States {
-  require 0 <= state < max_states
-
-  u32(1) << state
-}
-
-pub type State = Int where 0 <= it < max_states
+pub fn only(state: State) -> States { u32(1) << state }
 
 // A transition on one field, or on any field if that's none.
 pub data Edge { from: State, field: FieldId?, to: State }
@@ -67,7 +66,9 @@ pub type Automata { pub readonly machines: List<Machine>, ids: Map<List<Edge>, S
 
 pub fn Automata.new() -> Automata {
   plain = Machine { state_count: 1, edges: [Edge { from: 0, field: none, to: 0 }] }
-  Automata { machines: [plain], ids: Map.of_pairs([(plain.edges, Size(plain_automaton))]) }
+  empty = Machine { state_count: 1, edges: [] }
+  ids = Map.of_pairs([(plain.edges, Size(plain_automaton)), (empty.edges, Size(empty_automaton))])
+  Automata { machines: [plain, empty], ids }
 }
 
 pub fn Automata.add(edit self, transitions: [Transition], known: Shapes) -> Automaton fails Error {

@@ -76,6 +76,17 @@ test "a root with no paths loses its link, but not its number" {
   expect heap.get_root(number) is :number(7)
 }
 
+test "a state that no transition mentions keeps just the root's own object" {
+  var heap = Heap()
+  lists = Lists(edit heap)
+  automaton = heap.add_automaton([Transition(0, :anything, 2), Transition(2, :anything, 0)])
+  root = heap.add_root(lists.make(edit heap, 3), automaton.paths(each(1, 3, 31)))
+  heap.collect()
+
+  expect heap.used_bytes() == cell_bytes
+  expect cell_at(heap, root, 1) fails :poisoned("Cons.tail")
+}
+
 test "a poisoned link can be copied, and still says where it was cut" {
   var heap = Heap()
   lists = Lists(edit heap)
