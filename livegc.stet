@@ -99,7 +99,11 @@ pub fn Heap.allocate_filled(edit self, shape: Shape, size: Size, value: Value) -
 
 // Loads a field. If it holds a poisoned link, that's returned, and fails when it's followed.
 pub fn Heap.get(self, object: Link, index: Int) -> Value fails Error {
-  claim if object.is_poisoned() or object.collections != @collections { fails }
+  claim if @is_stale(object) {
+    fails :stale_link
+  } else if object.is_poisoned() {
+    fails :poisoned(_)
+  }
 
   @decode(@words[@position(object, index)])
 }
@@ -112,7 +116,12 @@ pub fn Heap.follow(self, object: Link, index: Int) -> Link? fails Error {
 }
 
 pub fn Heap.set(edit self, object: Link, index: Int, value: Value) fails Error {
-  claim if object.is_poisoned() or object.collections != @collections { fails }
+  claim if @is_stale(object) {
+    fails :stale_link
+  } else if object.is_poisoned() {
+    fails :poisoned(_)
+  }
+
   claim if fails { identical(self, old self) }
 
   at = @position(object, index)
@@ -201,6 +210,9 @@ pub fn Heap.advance(edit self, root: Root, index: Int) fails Error {
 // The survivors move, so each Link from before this call is stale.
 pub fn Heap.collect(edit self) -> ignorable Report {
   claim @collections == old @collections + 1
+  claim result.kept.bytes == @used_bytes()
+  claim result.kept.bytes + result.freed.bytes == (old self).used_bytes()
+  tested claim result.extra.bytes <= result.freed.bytes
 
   @collections += 1
   done = collector.collect(edit @words, edit @roots.slots, @object_count, @shapes, @automata)
@@ -214,9 +226,11 @@ fn Heap.target(self, value: Value) -> Link? fails Error {
   link
 }
 
+fn Heap.is_stale(self, link: Link) -> Bool { link.collections != @collections }
+
 // Every use of a link's object comes through here.
 fn Heap.address(self, link: Link) -> Address fails Error {
-  if link.collections != @collections { fail :stale_link }
+  if @is_stale(link) { fail :stale_link }
   if link.is_poisoned() { fail :poisoned(@shapes.field_names[word.origin(link.bits)]) }
   word.address(link.bits)
 }
@@ -231,7 +245,7 @@ fn Heap.position(self, object: Link, index: Int) -> Size fails Error {
 }
 
 fn Heap.check_fresh(self, value: Value) fails Error {
-  if value is :link(link) and link.collections != @collections { fail :stale_link }
+  if value is :link(link) and @is_stale(link) { fail :stale_link }
 }
 
 fn Heap.check_field_count(self, shape: Shape, count: Size) fails Error {

@@ -81,7 +81,11 @@ fn make_list(edit heap: Heap, cons: Shape, box: Shape, size: Size) -> Value {
 }
 
 fn make_tree(edit heap: Heap, node: Shape, box: Shape, size: Size) -> Value {
+  claim terminates
+
   if size == 0 { return :nil }
+
+  // allow(deep-input): each level halves the size.
   left = make_tree(edit heap, node, box, size / 2)
   right = make_tree(edit heap, node, box, size - 1 - size / 2)
   value = heap.allocate(box, [:number(size)])

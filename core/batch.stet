@@ -70,11 +70,23 @@ pub inline fn Batch.step(self, states: States, field: FieldId) -> States {
 }
 
 inline fn step_by(row: Row, states: States) -> States {
+  claim every to in 0..max_states {
+    has(result, to) == any from in 0..max_states { has(states, from) and has(row[from], to) }
+  }
+
   var rest = states, reached: States = 0
   while rest != 0 {
+    invariant (rest & ~states) == 0
+    invariant every to in 0..max_states {
+      has(reached, to)
+        == any from in 0..max_states { has(states & ~rest, from) and has(row[from], to) }
+    }
+
     reached |= row[rest.trailing_zeros()]
     rest &= rest - 1
   }
 
   reached
 }
+
+spec fn has(states: States, state: State) -> Bool { ((states >> state) & 1) == 1 }

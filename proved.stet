@@ -1,0 +1,22 @@
+// Laws about several calls. This file is only here for its proofs, and users can't import it.
+import ./livegc { Heap, Link, Number }
+
+// The link has to be from this heap, which is why it's tried before the collection.
+pub fn is_link_usable_after_collection(edit heap: Heap, link: Link, index: Int) -> Bool {
+  claim not result
+
+  _ = heap.shape_of(link) catch _ { return false }
+  heap.collect()
+  _ = heap.get(link, index) catch _ { return false }
+  true
+}
+
+// Any field that can be read can be written, and then reads back the number that was stored.
+pub fn does_number_read_back(edit heap: Heap, object: Link, index: Int, number: Number) -> Bool {
+  claim result
+
+  _ = heap.get(object, index) catch _ { return true }
+  heap.set(object, index, :number(number)) catch _ { return false }
+  value = heap.get(object, index) catch _ { return false }
+  value is :number(found) and found == number
+}
