@@ -220,6 +220,13 @@ pub fn Heap.collect(edit self) -> ignorable Report {
   done
 }
 
+// Gives up the room that collections have freed, which is otherwise kept for new objects.
+pub fn Heap.release_unused_memory(edit self) {
+  claim identical(self, old self)
+
+  @words.shrink_to_fit()
+}
+
 fn Heap.target(self, value: Value) -> Link? fails Error {
   :link(link) = value else return none
   _ = @address(link)

@@ -108,6 +108,17 @@ test "a poisoned link can be copied, and still says where it was cut" {
   expect heap.advance(holder, 0) fails :poisoned("Cons.head")
 }
 
+test "releasing memory leaves links valid" {
+  var heap = Heap()
+  lists = Lists(edit heap)
+  root = heap.add_root(lists.make(edit heap, 100), lists.first_item)
+  heap.collect()
+
+  first = cell_at(heap, root, 0)
+  heap.release_unused_memory()
+  expect heap.follow(first, head) is some(box) and heap.get(box, 0) is :number(0)
+}
+
 test "a link from before a collection can be neither followed nor stored" {
   var heap = Heap()
   lists = Lists(edit heap)
