@@ -17,3 +17,14 @@
 5. A link never leads to some other object that has taken its target's place.
 6. The report says exactly how much more was freed than plain tracing would have freed.
 7. A call that's refused changes nothing.
+
+## Other rules
+- An object that a path reaches keeps its shape and all of its numbers and nils. Only links are poisoned.
+- A link that no path takes is poisoned even if its target survives by another path.
+- A root with `Paths.nothing()` has its own link poisoned, but keeps a number.
+- Comparing two links by `is_same` counts as following both.
+- Writing over a poisoned link makes the field usable again.
+- Between collections, only `advance` holds a program to its paths. `get` and `follow` don't.
+- An automaton can't single out one item of an array. `:field` on an array's shape is refused.
+- A start state that no transition mentions keeps just the root's own object.
+- Shapes and automata last as long as their heap. Adding the same transitions again takes no more room.
