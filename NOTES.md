@@ -8,6 +8,8 @@
   header. A larger one is refused. A heap can have any number of automata.
 - **What is "plain reachability" after an earlier collection?** Decided: plain tracing of the heap as
   it is now. An object that was freed early counts once, in the report of the collection that freed it.
+- **Should a link from another heap be detected?** Decided: no, since a heap has no identity without a
+  port for random numbers. The rules below suppose that handles stay with their own heap.
 
 ## Rules that must always hold
 1. Every path that a root permits reads the same values after a collection as before it.

@@ -9,6 +9,7 @@ import ./core/errors
 import ./core/report
 import ./core/roots { Roots }
 import ./core/shapes { Shapes }
+import ./core/well_formed
 import ./core/word { Address }
 
 pub type Amount = report.Amount
@@ -212,7 +213,9 @@ pub fn Heap.collect(edit self) -> ignorable Report {
   claim @collections == old @collections + 1
   claim result.kept.bytes == @used_bytes()
   claim result.kept.bytes + result.freed.bytes == (old self).used_bytes()
-  tested claim result.extra.bytes <= result.freed.bytes
+  tested claim if (old self).is_well_formed() {
+    @is_well_formed() and result.extra.bytes <= result.freed.bytes
+  }
 
   @collections += 1
   done = collector.collect(edit @words, edit @roots.slots, @object_count, @shapes, @automata)
@@ -231,6 +234,10 @@ fn Heap.target(self, value: Value) -> Link? fails Error {
   :link(link) = value else return none
   _ = @address(link)
   link
+}
+
+fn Heap.is_well_formed(self) -> Bool {
+  well_formed.is_well_formed(@words, @roots.slots, @object_count, @shapes)
 }
 
 fn Heap.is_stale(self, link: Link) -> Bool { link.collections != @collections }

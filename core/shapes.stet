@@ -44,6 +44,8 @@ fn Shapes.add(edit self, name: Str, take field_names: List<Text>, is_array: Bool
   shape
 }
 
+pub fn Shapes.has(self, shape: Shape) -> Bool { shape.id < @layouts.size }
+
 pub fn Shapes.layout(self, shape: Shape) -> Layout { @layouts[shape.id] }
 
 pub fn Shapes.name(self, shape: Shape) -> Str { @names[shape.id] }
