@@ -61,13 +61,14 @@ pub data Edge { from: State, field: FieldId?, to: State }
 pub data Machine { state_count: StateCount, edges: List<Edge> }
 
 // `ids` finds a machine that has been added before. Roots that share a machine share its mask bits,
-// so the collector traces what they have in common only once.
-pub type Automata { pub readonly machines: List<Machine>, ids: Map<List<Edge>, Size> }
+// so the collector traces what they have in common only once. The edges alone wouldn't do as a key,
+// since a transition on a record without fields adds states but no edge.
+pub type Automata { pub readonly machines: List<Machine>, ids: Map<Machine, Size> }
 
 pub fn Automata.new() -> Automata {
   plain = Machine { state_count: 1, edges: [Edge { from: 0, field: none, to: 0 }] }
   empty = Machine { state_count: 1, edges: [] }
-  ids = Map.of_pairs([(plain.edges, Size(plain_automaton)), (empty.edges, Size(empty_automaton))])
+  ids = Map.of_pairs([(plain, Size(plain_automaton)), (empty, Size(empty_automaton))])
   Automata { machines: [plain, empty], ids }
 }
 
@@ -80,8 +81,9 @@ pub fn Automata.add(edit self, transitions: [Transition], known: Shapes) -> Auto
     for field in fields_of(transition.label, known) { edges.push(Edge { from, field, to }) }
   }
 
-  id = @ids.get_or_insert(edges, @machines.size)
-  if id == @machines.size { @machines.push(Machine { state_count, edges }) }
+  machine = Machine { state_count, edges }
+  id = @ids.get_or_insert(machine, @machines.size)
+  if id == @machines.size { @machines.push(machine) }
   Automaton { id, state_count }
 }
 

@@ -87,6 +87,32 @@ test "a state that no transition mentions keeps just the root's own object" {
   expect cell_at(heap, root, 1) fails :poisoned("Cons.tail")
 }
 
+test "a state with transitions on no field doesn't borrow another automaton's" {
+  var heap = Heap()
+  empty = heap.add_record("Nil", [])
+  stuck = heap.add_automaton([Transition(1, :every_field(empty), 1)])
+  cons = heap.add_record("Cons", ["head", "tail"])
+  spine = heap.add_automaton([Transition(0, :field(cons, tail), 0)])
+  second = heap.allocate(cons, [:number(2), :nil])
+  root = heap.add_root(:link(heap.allocate(cons, [:number(1), :link(second)])), stuck.paths(1))
+  _ = heap.add_root(:link(heap.allocate(cons, [:number(3), :nil])), spine.paths())
+
+  report = heap.collect()
+  expect report.kept.objects == 2 and report.poisoned_links == 1
+  expect cell_at(heap, root, 1) fails :poisoned("Cons.tail")
+}
+
+test "a state with transitions on no field still has room in the mask" {
+  var heap = Heap()
+  empty = heap.add_record("Nil", [])
+  stuck = heap.add_automaton([Transition(31, :every_field(empty), 31)])
+  object = heap.allocate(empty, [])
+  _ = heap.add_root(:link(object), Paths.everything())
+  _ = heap.add_root(:link(object), stuck.paths(31))
+
+  expect heap.collect().kept.objects == 1
+}
+
 test "a poisoned link can be copied, and still says where it was cut" {
   var heap = Heap()
   lists = Lists(edit heap)
