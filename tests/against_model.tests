@@ -3,9 +3,10 @@ import livegc { Amount, Heap, Label, Link, Paths, Root, Shape, Transition, Value
 import random { Rng }
 import ./model { Cell, Model, Object, Rule, Variable, next_states }
 
-// Kinds 0 to 2 are records with that many fields after the id, and kind 3 is an array. Field 0 of
-// every object holds its id in the model.
+// Kinds 0 to 2 are records with that many fields after the id, kind 3 is an array, and kind 4 is a
+// record without fields. If an object has a field 0, that holds its id in the model.
 const array_kind = 3
+const empty_kind = 4
 
 type Twins {
   rng: Rng,
@@ -16,6 +17,9 @@ type Twins {
   links: Map<Int, Link> = Map(),
   roots: List<Root> = [],
   next_id: Int = 0,
+  poisoned_links: List<Link> = [],
+  // From before any of the collections so far.
+  stale_links: List<Link> = [],
 }
 
 fn Twins.new(seed: Int) -> Twins {
@@ -25,6 +29,7 @@ fn Twins.new(seed: Int) -> Twins {
     heap.add_record("Box", ["id", "item"]),
     heap.add_record("Pair", ["id", "left", "right"]),
     heap.add_array("Vector"),
+    heap.add_record("Nil", []),
   ]
 
   Twins { rng: random.new(seed), heap, shapes }
@@ -35,18 +40,22 @@ fn Twins.random_value(edit self) -> (Cell, Value) {
     return (:link(entry.key), :link(entry.value))
   }
 
+  if @rng.chance(0.3) and @rng.choice(@poisoned_links) is some(link) {
+    return (:poisoned, :link(link))
+  }
+
   number = Int.wrap(@rng.next()) >> 1
   if @rng.chance(0.5) { (:nil, :nil) } else { (:number(number), :number(number)) }
 }
 
 fn Twins.random_transition(edit self, states: [Int]) -> (Rule, Transition) {
   (from, to) = (states[@rng.below(states.size)], states[@rng.below(states.size)])
-  kind = 1 + @rng.below(3)
+  kind = 1 + @rng.below(4)
   var rule = Rule { from, kind, index: none, to }, label: Label = :every_field(@shapes[kind])
   if @rng.chance(0.15) {
     rule.kind = none
     label = :anything
-  } else if kind != array_kind and @rng.chance(0.8) {
+  } else if kind < array_kind and @rng.chance(0.8) {
     index = 1 + @rng.below(kind)
     rule.index = index
     label = :field(@shapes[kind], index)
@@ -56,7 +65,7 @@ fn Twins.random_transition(edit self, states: [Int]) -> (Rule, Transition) {
 }
 
 fn Twins.allocate(edit self) {
-  (id, kind) = (@next_id, @rng.below(4))
+  (id, kind) = (@next_id, @rng.below(5))
   @next_id += 1
   var cells: List<Cell> = [:number(id)], values: List<Value> = [:number(id)]
   longest = if @rng.chance(0.1) { 150 } else { 4 }
@@ -65,6 +74,11 @@ fn Twins.allocate(edit self) {
     (cell, value) = @random_value()
     cells.push(cell)
     values.push(value)
+  }
+
+  if kind == empty_kind or (kind == array_kind and @rng.chance(0.1)) {
+    cells.clear()
+    values.clear()
   }
 
   @model.objects[id] = Object { kind, cells }
@@ -80,13 +94,30 @@ fn Twins.overwrite(edit self) {
   }
 }
 
-// An automaton uses few states, so that its paths are long, but may take up a whole mask.
-fn Twins.add_root(edit self) {
+// Returns the same paths for the model, as rules and a start state, and for the heap. An automaton
+// uses few states, so that its paths are long, but may take up a whole mask.
+fn Twins.random_paths(edit self) -> (List<Rule>, Int, Paths) {
+  if @rng.chance(0.05) { return ([], 0, Paths.object_only()) }
+  if @rng.chance(0.05) {
+    return ([Rule { from: 0, kind: none, index: none, to: 0 }], 0, Paths.everything())
+  }
+
   states = [0, 1, @rng.below(if @rng.chance(0.3) { 32 } else { 4 })]
   both = List.filled_by(@rng.below(9), _ => @random_transition(states))
   rules = both.map(pair => pair.0)
-  start = rules.first()?.from else 0
-  paths = @heap.add_automaton(both.map(pair => pair.1)).paths(start)
+  automaton = @heap.add_automaton(both.map(pair => pair.1))
+  start = match @rng.below(8) {
+    0 => @rng.below(32)
+    1 => min(automaton.state_count, 31)
+    2..=4 => states[@rng.below(states.size)]
+    else => rules.first()?.from else 0
+  }
+
+  (rules, start, automaton.paths(start))
+}
+
+fn Twins.add_root(edit self) {
+  (rules, start, paths) = @random_paths()
   for _ in 0..=@rng.below(2) {
     (cell, value) = @random_value()
     @model.variables.push(Variable { cell, rules, states: [start] })
@@ -97,7 +128,7 @@ fn Twins.add_root(edit self) {
 fn Twins.change_root(edit self) {
   if @roots.is_empty() { return }
   at = @rng.below(@roots.size)
-  match @rng.below(8) {
+  match @rng.below(9) {
     0 | 1 => {
       @model.variables.remove(at)
       @heap.remove_root(@roots.remove(at))
@@ -111,6 +142,11 @@ fn Twins.change_root(edit self) {
       @model.variables[at].cell = cell
       @heap.set_root(@roots[at], value)
     }
+    4 => {
+      (rules, start, paths) = @random_paths()
+      @model.variables[at] = Variable { ..@model.variables[at], rules, states: [start] }
+      @heap.set_paths(@roots[at], paths)
+    }
     else => @advance(at)
   }
 }
@@ -119,6 +155,11 @@ fn Twins.advance(edit self, at: Int) {
   variable = @model.variables[at]
   :link(id) = variable.cell else return
   object = @model.object(id)
+  if object.cells.is_empty() {
+    expect @heap.advance(@roots[at], 0) fails :no_such_field(_, 0)
+    return
+  }
+
   index = @rng.below(object.cells.size)
   states = next_states(variable.rules, variable.states, object.kind, index)
   if states.is_empty() {
@@ -147,13 +188,21 @@ fn Twins.collect(edit self) {
   expect report.poisoned_links == poisoned
   expect @heap.used_bytes() == report.kept.bytes
 
+  @stale_links.extend(@links.values() + @poisoned_links)
+  for link in @stale_links { expect @heap.shape_of(link) fails :stale_link }
+
   @compare_graphs()
   expect Set.of(@links.keys()) == kept and before.reachable().has_all(kept)
+
+  // An object without fields has no id to show that it hasn't been merged with another.
+  links = @links.values()
+  for link in links { expect links.count(other => @heap.is_same(link, other)) == 1 }
 }
 
 // Walks both graphs from their roots, which also finds each survivor's new link.
 fn Twins.compare_graphs(edit self) {
   @links.clear()
+  @poisoned_links.clear()
   var pending = List<(Cell, Value)>()
   for at, root in @roots {
     pending.push((@model.variables[at].cell, @heap.get_root(root)))
@@ -163,7 +212,10 @@ fn Twins.compare_graphs(edit self) {
     match pair {
       (:nil, :nil) => {}
       (:number(expected), :number(found)) => expect found == expected
-      (:poisoned, :link(link)) => expect @heap.get(link, 0) fails :poisoned(_)
+      (:poisoned, :link(link)) => {
+        expect @heap.get(link, 0) fails :poisoned(_)
+        @poisoned_links.push(link)
+      }
       (:link(id), :link(link)) => if @links.get(id) is some(earlier) {
         expect @heap.is_same(earlier, link)
       } else {
@@ -193,6 +245,16 @@ test "the heap agrees with the model through several collections" (seed: Int, ro
   var twins = Twins(seed)
   for steps in rounds {
     twins.run(steps / 2)
+    twins.collect()
+  }
+}
+
+// These roots share objects, and often need more than one mask between them.
+test "the heap agrees with the model when a few objects have many roots" {
+  for seed in 0..200 {
+    var twins = Twins(seed)
+    twins.run(12)
+    for _ in 0..8 { twins.add_root() }
     twins.collect()
   }
 }

@@ -87,6 +87,19 @@ test "a state that no transition mentions keeps just the root's own object" {
   expect cell_at(heap, root, 1) fails :poisoned("Cons.tail")
 }
 
+test "the state after an automaton's last isn't the next automaton's first" {
+  var heap = Heap()
+  lists = Lists(edit heap)
+  first = heap.add_automaton([Transition(0, :anything, 1)])
+  next = heap.add_automaton([Transition(0, :every_field(lists.cons), 0)])
+  root = heap.add_root(lists.make(edit heap, 3), first.paths(2))
+  _ = heap.add_root(lists.make(edit heap, 1), next.paths())
+  heap.collect()
+
+  expect heap.used_bytes() == 2 * cell_bytes + box_bytes
+  expect cell_at(heap, root, 1) fails :poisoned("Cons.tail")
+}
+
 test "a state with transitions on no field doesn't borrow another automaton's" {
   var heap = Heap()
   empty = heap.add_record("Nil", [])
