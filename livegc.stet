@@ -43,6 +43,8 @@ pub type Heap {
   pub readonly object_count: Size,
   pub readonly collections: Int,
 }
+  // Only a collection makes links stale, and nothing makes them fresh again.
+  claim every method except [collect] { @collections == old @collections }
 
 pub fn Heap.new() -> Heap {
   Heap {
@@ -76,6 +78,7 @@ pub fn Heap.add_automaton(edit self, transitions: [Transition]) -> Automaton fai
 
 // Makes an object. This never starts a collection, so every link stays valid.
 pub fn Heap.allocate(edit self, shape: Shape, fields: [Value]) -> Link fails Error {
+  claim if any value in fields { value is :link(link) and @is_old(link) } { fails }
   claim if fails { identical(self, old self) }
 
   @check_field_count(shape, fields.size)
@@ -88,6 +91,7 @@ pub fn Heap.allocate(edit self, shape: Shape, fields: [Value]) -> Link fails Err
 
 // Makes an object whose `size` fields all hold `value`.
 pub fn Heap.allocate_filled(edit self, shape: Shape, size: Size, value: Value) -> Link fails Error {
+  claim if value is :link(link) and @is_old(link) { fails }
   claim if fails { identical(self, old self) }
 
   @check_field_count(shape, size)
@@ -100,29 +104,23 @@ pub fn Heap.allocate_filled(edit self, shape: Shape, size: Size, value: Value) -
 
 // Loads a field. If it holds a poisoned link, that's returned, and fails when it's followed.
 pub fn Heap.get(self, object: Link, index: Int) -> Value fails Error {
-  claim if @is_stale(object) {
-    fails :stale_link
-  } else if object.is_poisoned() {
-    fails :poisoned(_)
-  }
+  claim if @is_old(object) { fails :stale_link } else if object.is_poisoned() { fails :poisoned(_) }
 
   @decode(@words[@position(object, index)])
 }
 
 // Returns the object that a field links to, or none if the field holds nil or a number.
 pub fn Heap.follow(self, object: Link, index: Int) -> Link? fails Error {
+  claim if @is_old(object) { fails :stale_link } else if object.is_poisoned() { fails :poisoned(_) }
+  claim if @get(object, index) returns :link(link) and link.is_poisoned() { fails :poisoned(_) }
   claim if succeeds and result is some(target) { not target.is_poisoned() }
 
   @target(@get(object, index))
 }
 
 pub fn Heap.set(edit self, object: Link, index: Int, value: Value) fails Error {
-  claim if @is_stale(object) {
-    fails :stale_link
-  } else if object.is_poisoned() {
-    fails :poisoned(_)
-  }
-
+  claim if value is :link(link) and @is_old(link) { fails }
+  claim if @is_old(object) { fails :stale_link } else if object.is_poisoned() { fails :poisoned(_) }
   claim if fails { identical(self, old self) }
 
   at = @position(object, index)
@@ -131,22 +129,40 @@ pub fn Heap.set(edit self, object: Link, index: Int, value: Value) fails Error {
 }
 
 pub fn Heap.shape_of(self, object: Link) -> Shape fails Error {
+  claim if @is_old(object) { fails :stale_link } else if object.is_poisoned() { fails :poisoned(_) }
+
   shapes.shape_in(@words[@address(object)])
 }
 
 pub fn Heap.field_count(self, object: Link) -> Size fails Error {
+  claim if @is_old(object) { fails :stale_link } else if object.is_poisoned() { fails :poisoned(_) }
+
   fields = @shapes.extent(@words, @address(object))
   fields.end - fields.start
 }
 
 // Whether two links lead to one object. That counts as following both, since a poisoned link no
 // longer knows where it led.
-pub fn Heap.is_same(self, a: Link, b: Link) -> Bool fails Error { @address(a) == @address(b) }
+pub fn Heap.is_same(self, a: Link, b: Link) -> Bool fails Error {
+  claim if @is_old(a) { fails :stale_link } else if a.is_poisoned() { fails :poisoned(_) }
+  claim if not @is_old(a) and not a.is_poisoned() {
+    if @is_old(b) {
+      fails :stale_link
+    } else if b.is_poisoned() {
+      fails :poisoned(_)
+    } else {
+      succeeds
+    }
+  }
+
+  @address(a) == @address(b)
+}
 
 pub fn Link.is_poisoned(self) -> Bool { word.is_poison(@bits) }
 
 // Holds a value across collections, along with whatever `paths` can reach from it.
 pub fn Heap.add_root(edit self, value: Value, paths: Paths) -> Root fails Error {
+  claim if value is :link(link) and @is_old(link) { fails }
   claim if fails { identical(self, old self) }
 
   @check_fresh(value)
@@ -166,6 +182,7 @@ pub fn Heap.get_root(self, root: Root) -> Value fails Error {
 
 // Returns the object that a root links to, or none if it holds nil or a number.
 pub fn Heap.follow_root(self, root: Root) -> Link? fails Error {
+  claim if @get_root(root) returns :link(link) and link.is_poisoned() { fails :poisoned(_) }
   claim if succeeds and result is some(target) { not target.is_poisoned() }
 
   @target(@get_root(root))
@@ -173,6 +190,7 @@ pub fn Heap.follow_root(self, root: Root) -> Link? fails Error {
 
 // Gives a root another value. Its paths stay as they are.
 pub fn Heap.set_root(edit self, root: Root, value: Value) fails Error {
+  claim if value is :link(link) and @is_old(link) { fails }
   claim if fails { identical(self, old self) }
 
   at = @roots.find(root)
@@ -241,6 +259,9 @@ fn Heap.is_well_formed(self) -> Bool {
 }
 
 fn Heap.is_stale(self, link: Link) -> Bool { link.collections != @collections }
+
+// The claims' own word for a stale link, so that they don't share a slip in `is_stale`.
+spec fn Heap.is_old(self, link: Link) -> Bool { link.collections != @collections }
 
 // Every use of a link's object comes through here.
 fn Heap.address(self, link: Link) -> Address fails Error {

@@ -11,6 +11,17 @@ pub fn is_link_usable_after_collection(edit heap: Heap, link: Link, index: Int) 
   true
 }
 
+// It doesn't start to work again, however many more collections there are.
+pub fn is_link_usable_later(edit heap: Heap, link: Link, index: Int, more: Size) -> Bool {
+  claim not result
+
+  _ = heap.shape_of(link) catch _ { return false }
+  heap.collect()
+  for _ in 0..more { heap.collect() }
+  _ = heap.get(link, index) catch _ { return false }
+  true
+}
+
 // Any field that can be read can be written, and then reads back the number that was stored.
 pub fn does_number_read_back(edit heap: Heap, object: Link, index: Int, number: Number) -> Bool {
   claim result

@@ -144,6 +144,9 @@ test "a poisoned link can be copied, and still says where it was cut" {
   expect heap.shape_of(link) fails :poisoned("Cons.head")
   expect heap.field_count(link) fails :poisoned("Cons.head")
   expect heap.is_same(link, link) fails :poisoned("Cons.head")
+  expect heap.is_same(link, cell_at(heap, root, 0)) fails :poisoned("Cons.head")
+  expect heap.is_same(cell_at(heap, root, 0), link) fails :poisoned("Cons.head")
+  expect heap.follow(link, 0) fails :poisoned("Cons.head")
   expect heap.advance(holder, 0) fails :poisoned("Cons.head")
 }
 
@@ -163,9 +166,14 @@ test "a link from before a collection can be neither followed nor stored" {
   lists = Lists(edit heap)
   stale = heap.allocate(lists.box, [:number(1)])
   root = heap.add_root(lists.make(edit heap, 1), Paths.everything())
-  heap.collect()
+  for _ in 0..each(1, 2, 3, 256) { heap.collect() }
 
   expect heap.get(stale, 0) fails :stale_link
+  expect heap.follow(stale, 0) fails :stale_link
+  expect heap.shape_of(stale) fails :stale_link
+  expect heap.field_count(stale) fails :stale_link
+  expect heap.is_same(stale, cell_at(heap, root, 0)) fails :stale_link
+  expect heap.is_same(cell_at(heap, root, 0), stale) fails :stale_link
   expect heap.set(stale, 0, :nil) fails :stale_link
   expect heap.set(cell_at(heap, root, 0), head, :link(stale)) fails :stale_link
   expect heap.allocate(lists.cons, [:nil, :link(stale)]) fails :stale_link
