@@ -53,7 +53,12 @@ fn mend_objects(
   survivors: Survivors,
   edit cut_targets: List<Address>,
 ) {
-  survivors.each(address => {
+  var cursor = survivors.first()
+  spec var done = 0
+  while survivors.next(edit cursor, proof_only(done)) is some(address) {
+    invariant survivors.is_at(cursor, done)
+
+    spec done = address + 1
     fields = shapes.extent(words, address)
     words[address] = word.with_states(words[address], 0)
     for at in fields.start..fields.end {
@@ -65,7 +70,7 @@ fn mend_objects(
         words[at] = word.poison(fields.field_id(at))
       }
     }
-  })
+  }
 }
 
 fn moved(link: u64, survivors: Survivors) -> u64 {

@@ -18,8 +18,11 @@ fn check_runs(runs: [(u8, u8)]) {
     if kept.get(rank) == at { rank += 1 }
   }
 
-  var visited = List<Int>()
-  survivors.each(start => visited.push(start))
+  var visited = List<Int>(), cursor = survivors.first()
+  while survivors.next(edit cursor, proof_only((visited.last() else -1) + 1)) is some(start) {
+    visited.push(start)
+  }
+
   expect visited == starts and survivors.count() == starts.size
 
   var words = List.filled_by(size, at => u64(at))
