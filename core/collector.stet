@@ -6,7 +6,7 @@ import ./shapes { Shapes, root_field }
 import ./survivors { Survivors }
 import ./trace { trace_paths }
 import ./word { Address }
-import ./worklist
+import ./worklist { Worklist }
 
 pub fn collect(
   edit words: List<u64>,
@@ -84,24 +84,19 @@ fn measure_useless(
   edit words: [u64],
   shapes: Shapes,
   survivors: Survivors,
-  take pending: List<Address>,
+  take cut_targets: List<Address>,
 ) -> Amount {
-  var objects = 0, size = 0
-  worklist.drain(
-    edit pending,
-    edit words,
-    address => address,
-    (address, edit heap, edit more) => {
-      if survivors.has(address) or word.states(heap[address]) != 0 { return }
-      fields = shapes.extent(heap, address)
-      heap[address] = word.with_states(heap[address], 1)
-      objects += 1
-      size += fields.end - address
-      for bits in heap[fields.start..fields.end] {
-        if word.is_link(bits) { more.push(word.address(bits)) }
-      }
-    },
-  )
+  var pending = Worklist<Address>.of(cut_targets, 0), objects = 0, size = 0
+  while pending.next(words, address => address) is some(address) {
+    if survivors.has(address) or word.states(words[address]) != 0 { continue }
+    fields = shapes.extent(words, address)
+    words[address] = word.with_states(words[address], 1)
+    objects += 1
+    size += fields.end - address
+    for bits in words[fields.start..fields.end] {
+      if word.is_link(bits) { pending.push(word.address(bits)) }
+    }
+  }
 
   Amount.of_words(objects, size)
 }

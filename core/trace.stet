@@ -9,13 +9,13 @@ import ./roots { Slot }
 import ./shapes { Shapes }
 import ./survivors { Survivors }
 import ./word { Address, States }
-import ./worklist
+import ./worklist { Worklist }
 
 data Visit { address: Address, states: States }
 
 type Tracer {
   batch: Batch,
-  pending: List<Visit>,
+  pending: Worklist<Visit>,
   // The objects whose masks have to be cleared before the next batch gives the bits a new meaning.
   visited: List<Address>,
   survivors: Survivors,
@@ -31,7 +31,7 @@ pub fn trace_paths(
 ) -> Survivors {
   var tracer = Tracer {
     batch: Batch(shapes.field_names.size),
-    pending: [],
+    pending: Worklist<Visit>.of([], Visit { address: 0, states: 0 }),
     visited: [],
     survivors: Survivors(words.size),
   }
@@ -58,26 +58,14 @@ pub fn trace_paths(
 }
 
 fn Tracer.drain(edit self, edit words: [u64], shapes: Shapes, is_last_batch: Bool) {
-  var stack = @pending.take()
-  worklist.drain(
-    edit stack,
-    edit words,
-    visit => visit.address,
-    (visit, edit heap, edit pending) => @visit(
-      edit heap,
-      edit pending,
-      shapes,
-      visit,
-      is_last_batch,
-    ),
-  )
-  @pending = stack
+  while @pending.next(words, visit => visit.address) is some(visit) {
+    @visit(edit words, shapes, visit, is_last_batch)
+  }
 }
 
 inline fn Tracer.visit(
   edit self,
   edit words: [u64],
-  edit pending: List<Visit>,
   shapes: Shapes,
   visit: Visit,
   is_last_batch: Bool,
@@ -100,7 +88,7 @@ inline fn Tracer.visit(
     states = @batch.step(new_states, fields.field_id(at))
     if states == 0 { continue }
     words[at] = word.taken(bits)
-    pending.push(Visit { address: word.address(bits), states })
+    @pending.push(Visit { address: word.address(bits), states })
   }
 }
 

@@ -5,24 +5,63 @@
 
 const lookahead = 16
 
-// Visits the items in no particular order, along with those that `visit` adds, until none are left.
-pub inline fn drain<T: Plain>(
-  edit stack: List<T>,
-  edit words: [u64],
-  address_of: fn(T) -> Size,
-  visit: fn(T, edit [u64], edit List<T>),
-) {
-  filler = stack.first() else return
-  var queue = [filler; lookahead], served: Size = 0, queued: Size = 0
-  loop {
-    while queued - served < lookahead and stack.pop() is some(item) {
-      words.prefetch(address_of(item))
-      queue[queued % lookahead] = item
-      queued += 1
-    }
+type Position = Int where 0 <= it < lookahead
+type Length = Int where 0 <= it <= lookahead
 
-    if served == queued { return }
-    visit(queue[served % lookahead], edit words, edit stack)
-    served += 1
+// The queue is a ring, with `queued` items from `front` on.
+pub type Worklist<T: Plain + Equal> {
+  stack: List<T>,
+  queue: [T; lookahead],
+  front: Position,
+  queued: Length,
+}
+
+pub spec fn Worklist.has(self, item: T) -> Bool {
+  opaque
+
+  @stack.has(item) or any at in 0..lookahead { @is_in_use(at) and @queue[at] == item }
+}
+
+spec fn Worklist.is_in_use(self, at: Int) -> Bool {
+  @front <= at < @front + @queued or at + lookahead < @front + @queued
+}
+
+// `filler` only pads the queue, and is never returned.
+pub inline fn Worklist.of(take items: List<T>, filler: T) -> Worklist<T> {
+  claim every item: T { result.has(item) == items.has(item) }
+
+  Worklist { stack: items, queue: [filler; lookahead], front: 0, queued: 0 }
+}
+
+pub inline fn Worklist.push(edit self, item: T) {
+  claim @has(item)
+  claim every other: T { @has(other) == ((old self).has(other) or other == item) }
+
+  @stack.push(item)
+}
+
+// Removes one item, in no particular order.
+pub inline fn Worklist.next(edit self, words: [u64], address_of: fn(T) -> Size) -> T? {
+  claim if result is some(item) { (old self).has(item) }
+  claim every item: T {
+    if @has(item) { result is not none and (old self).has(item) }
   }
+
+  claim every item: T {
+    if (old self).has(item) { @has(item) or result == item }
+  }
+
+  while @queued < lookahead and @stack.pop() is some(item) {
+    invariant every other: T { @has(other) == (old self).has(other) }
+
+    words.prefetch(address_of(item))
+    @queue[(@front + @queued) % lookahead] = item
+    @queued += 1
+  }
+
+  if @queued == 0 { return none }
+  item = @queue[@front]
+  @front = (@front + 1) % lookahead
+  @queued -= 1
+  item
 }
