@@ -5,7 +5,7 @@
 // transitions on one field.
 import ./errors { Error }
 import ./shapes { FieldId, Shape, Shapes }
-import ./word { States, max_states }
+import ./word { States, has_state, max_states }
 
 // The fields that a transition follows.
 pub type Label =
@@ -15,6 +15,16 @@ pub type Label =
   // Every field of every shape, including shapes that are added later.
   | anything
 
+internal spec fn Label.names(self, field: Int, known: Shapes) -> Bool {
+  match self {
+    :field(shape, index) => known.layouts.get(shape.id) is some(layout)
+      and layout.has(field)
+      and field == layout.first_field + index
+    :every_field(shape) => known.layouts.get(shape.id) is some(layout) and layout.has(field)
+    :anything => true
+  }
+}
+
 // In state `from`, a program may follow a field that `label` names, and is then in state `to`.
 pub data Transition { from: Int, label: Label, to: Int }
 
@@ -23,7 +33,7 @@ pub fn Transition.new(from: Int, label: Label, to: Int) -> Transition {
 }
 
 // Use an Automaton and its Paths only with the heap that they came from.
-pub type Automaton { id: Size, pub readonly state_count: StateCount }
+pub type Automaton { internal id: Size, pub readonly state_count: StateCount }
 
 pub type State = Int where 0 <= it < max_states
 pub type StateCount = Int where 1 <= it <= max_states
@@ -35,6 +45,13 @@ pub Paths is Equal
 
 // The paths that begin in one state. One automaton can serve many roots, with a state for each.
 pub fn Automaton.paths(self, start: State = 0) -> Paths {
+  claim if start < @state_count {
+    result.automaton == @id
+      and every state: Int { has_state(result.states, state) == (state == start) }
+  } else {
+    result == Paths.object_only()
+  }
+
   // A state that no transition mentions has no way out, and no bit in this automaton's masks.
   if start >= @state_count { return Paths.object_only() }
   Paths { automaton: @id, states: only(start) }
@@ -53,17 +70,73 @@ pub fn Paths.object_only() -> Paths { Paths { automaton: empty_automaton, states
 // For a root that's never used again. Even its own link is poisoned.
 pub fn Paths.nothing() -> Paths { Paths { automaton: plain_automaton, states: 0 } }
 
-pub fn only(state: State) -> States { u32(1) << state }
+pub fn only(state: State) -> States {
+  claim every other: Int { has_state(result, other) == (other == state) }
+
+  u32(1) << state
+}
 
 // A transition on one field, or on any field if that's none.
 pub data Edge { from: State, field: FieldId?, to: State }
 
 pub data Machine { state_count: StateCount, edges: List<Edge> }
+  where every edge in edges { edge.from < state_count and edge.to < state_count }
+
+// Whether following a field can take a machine with these edges from one state to another.
+pub spec fn leads(edges: [Edge], from: Int, field: Int, to: Int) -> Bool {
+  any edge in edges {
+    edge.from == from and edge.to == to and (edge.field else field) == field
+  }
+}
+
+// The same, for the transitions that a user writes.
+pub spec fn permits(
+  transitions: [Transition],
+  known: Shapes,
+  from: Int,
+  field: Int,
+  to: Int,
+) -> Bool {
+  any each in transitions {
+    each.from == from and each.to == to and each.label.names(field, known)
+  }
+}
 
 // `ids` finds a machine that has been added before. Roots that share a machine share its mask bits,
 // so the collector traces what they have in common only once. The edges alone wouldn't do as a key,
 // since a transition on a record without fields adds states but no edge.
 pub type Automata { pub readonly machines: List<Machine>, ids: Map<Machine, Size> }
+  claim every machine, id in @ids { @machines.get(id) == machine }
+  claim @machines.size >= 2
+  claim @machines[plain_automaton].edges == [Edge { from: 0, field: none, to: 0 }]
+  claim @machines[empty_automaton].edges.is_empty()
+
+pub spec fn Automata.allows(self, automaton: Int, from: Int, field: Int, to: Int) -> Bool {
+  opaque
+
+  claim if result {
+    0 <= from < @state_count(automaton) and 0 <= to < @state_count(automaton)
+  }
+
+  @machines.get(automaton) is some(machine) and leads(machine.edges, from, field, to)
+}
+
+pub spec fn Automata.state_count(self, automaton: Int) -> Int {
+  claim 0 <= result <= max_states
+
+  @machines.get(automaton)?.state_count else 0
+}
+
+pub spec fn Automata.has_automaton(self, automaton: Automaton) -> Bool {
+  @state_count(automaton.id) == automaton.state_count
+}
+
+// The paths name one of these machines, and only states that it has.
+pub spec fn Automata.has_paths(self, paths: Paths) -> Bool {
+  paths.automaton < @machines.size and every state in 0..max_states {
+    if has_state(paths.states, state) { state < @state_count(paths.automaton) }
+  }
+}
 
 pub fn Automata.new() -> Automata {
   plain = Machine { state_count: 1, edges: [Edge { from: 0, field: none, to: 0 }] }
@@ -73,12 +146,26 @@ pub fn Automata.new() -> Automata {
 }
 
 pub fn Automata.add(edit self, transitions: [Transition], known: Shapes) -> Automaton fails Error {
+  claim if fails { identical(self, old self) }
+  claim (old @machines).is_prefix_of(@machines)
+  claim if succeeds { @has_automaton(result) }
+  claim if succeeds {
+    every from: Int, field: Int, to: Int {
+      @allows(result.id, from, field, to) == permits(transitions, known, from, field, to)
+    }
+  }
+
   var edges = List<Edge>(), state_count: StateCount = 1
-  for transition in transitions {
+  for done, transition in transitions {
+    invariant every edge in edges { edge.from < state_count and edge.to < state_count }
+    invariant every from: Int, field: Int, to: Int {
+      leads(edges, from, field, to) == permits(transitions[..done], known, from, field, to)
+    }
+
     from = State.of(transition.from) else fail :state_out_of_range(transition.from)
     to = State.of(transition.to) else fail :state_out_of_range(transition.to)
     state_count = max(state_count, max(from, to) + 1)
-    for field in fields_of(transition.label, known) { edges.push(Edge { from, field, to }) }
+    add_edges(edit edges, from, fields_of(transition.label, known), to)
   }
 
   machine = Machine { state_count, edges }
@@ -87,7 +174,37 @@ pub fn Automata.add(edit self, transitions: [Transition], known: Shapes) -> Auto
   Automaton { id, state_count }
 }
 
+fn add_edges(edit edges: List<Edge>, from: State, fields: [FieldId?], to: State) {
+  claim every edge in edges {
+    (old edges).has(edge) or (edge.from == from and edge.to == to)
+  }
+
+  claim every start: Int, field: Int, end: Int {
+    leads(edges, start, field, end)
+      == (leads(old edges, start, field, end)
+        or (start == from and end == to and covers(fields, field)))
+  }
+
+  for done, each in fields {
+    invariant every start: Int, field: Int, end: Int {
+      leads(edges, start, field, end)
+        == (leads(old edges, start, field, end)
+          or (start == from and end == to and covers(fields[..done], field)))
+    }
+
+    edges.push(Edge { from, field: each, to })
+  }
+}
+
+spec fn covers(fields: [FieldId?], field: Int) -> Bool {
+  any each in fields { (each else field) == field }
+}
+
 fn fields_of(label: Label, known: Shapes) -> List<FieldId?> fails Error {
+  claim if succeeds {
+    every field: Int { label.names(field, known) == covers(result, field) }
+  }
+
   match label {
     :field(shape, index) => {
       layout = known.layout(shape)
@@ -97,7 +214,12 @@ fn fields_of(label: Label, known: Shapes) -> List<FieldId?> fails Error {
     }
     :every_field(shape) => {
       layout = known.layout(shape)
-      List<FieldId?>.filled_by(layout.field_ids, index => layout.first_field + index)
+      fields = List<FieldId?>.filled_by(layout.field_ids, index => layout.first_field + index)
+      prove every field: Int {
+        if layout.has(field) { fields[field - layout.first_field] == field }
+      }
+
+      fields
     }
     :anything => [none]
   }
@@ -105,8 +227,25 @@ fn fields_of(label: Label, known: Shapes) -> List<FieldId?> fails Error {
 
 // What's left of some paths once a field has been followed, or none if no path begins with it.
 pub fn Automata.after(self, paths: Paths, field: FieldId) -> Paths? {
+  claim if result is some(rest) {
+    rest.automaton == paths.automaton and rest.states != 0 and @has_paths(rest)
+  }
+
+  claim every to in 0..max_states {
+    (result is some(rest) and has_state(rest.states, to)) == any from in 0..max_states {
+      has_state(paths.states, from) and @allows(paths.automaton, from, field, to)
+    }
+  }
+
+  edges = @machines[paths.automaton].edges
   var states: States = 0
-  for edge in @machines[paths.automaton].edges {
+  for done, edge in edges {
+    invariant every to in 0..max_states {
+      has_state(states, to) == any from in 0..max_states {
+        has_state(paths.states, from) and leads(edges[..done], from, field, to)
+      }
+    }
+
     is_on_field = edge.field is none or edge.field == field
     if is_on_field and (paths.states & only(edge.from)) != 0 { states |= only(edge.to) }
   }

@@ -16,6 +16,10 @@ pub const root_field: FieldId = 0
 
 pub data Layout { first_field: FieldId, field_ids: Size, is_array: Bool }
 
+pub spec fn Layout.has(self, field: Int) -> Bool {
+  @first_field <= field < @first_field + @field_ids
+}
+
 // An object's fields are the words in start..end.
 pub data Extent { start: Size, end: Size, layout: Layout }
 
@@ -24,7 +28,11 @@ pub fn Extent.field_id(self, at: Size) -> FieldId {
   if @layout.is_array { @layout.first_field } else { @layout.first_field + (at - @start) }
 }
 
-pub type Shapes { layouts: List<Layout>, names: List<Text>, pub readonly field_names: List<Text> }
+pub type Shapes {
+  pub readonly layouts: List<Layout>,
+  names: List<Text>,
+  pub readonly field_names: List<Text>,
+}
 
 pub fn Shapes.new() -> Shapes { Shapes { layouts: [], names: [], field_names: ["a root"] } }
 

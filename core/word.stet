@@ -19,6 +19,8 @@ pub type Address = Size
 // A set of automaton states, with a bit for each.
 pub type States = u32
 
+pub spec fn has_state(set: States, state: Int) -> Bool { has_bit32(set, state) }
+
 pub const max_states = 32
 pub const bytes = 8
 pub const nil: u64 = 0
