@@ -9,6 +9,7 @@ import ./core/errors
 import ./core/report
 import ./core/roots { Roots }
 import ./core/shapes { Shapes }
+import ./core/snapshot { Snapshot, grows_valid, stays_valid }
 import ./core/well_formed
 import ./core/word { Address }
 
@@ -36,6 +37,7 @@ pub type Link { bits: u64, collections: Int }
 
 pub type Heap {
   words: List<u64>,
+  owners: ProofOnly<List<Int>>,
   shapes: Shapes,
   automata: Automata,
   roots: Roots,
@@ -45,10 +47,14 @@ pub type Heap {
 }
   // Only a collection makes links stale, and nothing makes them fresh again.
   claim every method except [collect] { @collections == old @collections }
+  claim every pub method except [collect] { @owns_all_of(old self) }
 
 pub fn Heap.new() -> Heap {
+  claim result.is_valid()
+
   Heap {
     words: [],
+    owners: proof_only([]),
     shapes: Shapes(),
     automata: Automata(),
     roots: Roots(),
@@ -62,15 +68,33 @@ pub fn Heap.used_bytes(self) -> Int { @words.size * word.bytes }
 
 // Declares a kind of object with these fields, numbered from 0. The names are for error messages.
 pub fn Heap.add_record(edit self, name: Str, fields: [Str]) -> Shape {
+  claim if (old self).is_valid() { @is_valid() } by {
+    stays_valid((old self).snapshot(), @snapshot())
+  }
+
   @shapes.add_record(name, fields)
 }
 
 // Declares a kind of object that can have any number of fields.
-pub fn Heap.add_array(edit self, name: Str) -> Shape { @shapes.add_array(name) }
+pub fn Heap.add_array(edit self, name: Str) -> Shape {
+  claim if (old self).is_valid() { @is_valid() } by {
+    stays_valid((old self).snapshot(), @snapshot())
+  }
+
+  @shapes.add_array(name)
+}
 
 // Declares a state machine for roots to use. Its states can be numbered from 0 to 31. Low numbers
 // are faster, since more automata then fit in one trace. It lasts as long as the heap does.
 pub fn Heap.add_automaton(edit self, transitions: [Transition]) -> Automaton fails Error {
+  claim if succeeds {
+    every start: State { @owns_paths(result.paths(start)) }
+  }
+
+  claim if (old self).is_valid() { @is_valid() } by {
+    stays_valid((old self).snapshot(), @snapshot())
+  }
+
   claim if fails { identical(self, old self) }
 
   @automata.add(transitions, @shapes)
@@ -78,6 +102,14 @@ pub fn Heap.add_automaton(edit self, transitions: [Transition]) -> Automaton fai
 
 // Makes an object. This never starts a collection, so every link stays valid.
 pub fn Heap.allocate(edit self, shape: Shape, fields: [Value]) -> Link fails Error {
+  claim if succeeds
+      and (old self).is_valid()
+      and (every value in fields { (old self).owns_value(value) }) {
+    @is_valid() and @owns(result)
+  } by {
+    grows_valid((old self).snapshot(), @snapshot())
+  }
+
   claim if any value in fields { value is :link(link) and @is_old(link) } { fails }
   claim if fails { identical(self, old self) }
 
@@ -91,6 +123,12 @@ pub fn Heap.allocate(edit self, shape: Shape, fields: [Value]) -> Link fails Err
 
 // Makes an object whose `size` fields all hold `value`.
 pub fn Heap.allocate_filled(edit self, shape: Shape, size: Size, value: Value) -> Link fails Error {
+  claim if succeeds and (old self).is_valid() and (old self).owns_value(value) {
+    @is_valid() and @owns(result)
+  } by {
+    grows_valid((old self).snapshot(), @snapshot())
+  }
+
   claim if value is :link(link) and @is_old(link) { fails }
   claim if fails { identical(self, old self) }
 
@@ -104,6 +142,7 @@ pub fn Heap.allocate_filled(edit self, shape: Shape, size: Size, value: Value) -
 
 // Loads a field. If it holds a poisoned link, that's returned, and fails when it's followed.
 pub fn Heap.get(self, object: Link, index: Int) -> Value fails Error {
+  claim if succeeds and @is_valid() and @owns(object) { @owns_value(result) }
   claim if @is_old(object) { fails :stale_link } else if object.is_poisoned() { fails :poisoned(_) }
 
   @decode(@words[@position(object, index)])
@@ -111,6 +150,7 @@ pub fn Heap.get(self, object: Link, index: Int) -> Value fails Error {
 
 // Returns the object that a field links to, or none if the field holds nil or a number.
 pub fn Heap.follow(self, object: Link, index: Int) -> Link? fails Error {
+  claim if succeeds and @is_valid() and @owns(object) and result is some(target) { @owns(target) }
   claim if @is_old(object) { fails :stale_link } else if object.is_poisoned() { fails :poisoned(_) }
   claim if @get(object, index) returns :link(link) and link.is_poisoned() { fails :poisoned(_) }
   claim if succeeds and result is some(target) { not target.is_poisoned() }
@@ -119,6 +159,12 @@ pub fn Heap.follow(self, object: Link, index: Int) -> Link? fails Error {
 }
 
 pub fn Heap.set(edit self, object: Link, index: Int, value: Value) fails Error {
+  claim if (old self).is_valid() and (old self).owns(object) and (old self).owns_value(value) {
+    @is_valid()
+  } by {
+    stays_valid((old self).snapshot(), @snapshot())
+  }
+
   claim if value is :link(link) and @is_old(link) { fails }
   claim if @is_old(object) { fails :stale_link } else if object.is_poisoned() { fails :poisoned(_) }
   claim if fails { identical(self, old self) }
@@ -162,6 +208,12 @@ pub fn Link.is_poisoned(self) -> Bool { word.is_poison(@bits) }
 
 // Holds a value across collections, along with whatever `paths` can reach from it.
 pub fn Heap.add_root(edit self, value: Value, paths: Paths) -> Root fails Error {
+  claim if (old self).is_valid() and (old self).owns_value(value) and (old self).owns_paths(paths) {
+    @is_valid()
+  } by {
+    stays_valid((old self).snapshot(), @snapshot())
+  }
+
   claim if value is :link(link) and @is_old(link) { fails }
   claim if fails { identical(self, old self) }
 
@@ -170,6 +222,10 @@ pub fn Heap.add_root(edit self, value: Value, paths: Paths) -> Root fails Error 
 }
 
 pub fn Heap.remove_root(edit self, root: Root) fails Error {
+  claim if (old self).is_valid() { @is_valid() } by {
+    stays_valid((old self).snapshot(), @snapshot())
+  }
+
   claim if fails { identical(self, old self) }
 
   @roots.remove(root)
@@ -177,11 +233,14 @@ pub fn Heap.remove_root(edit self, root: Root) fails Error {
 
 // Returns a root's value. After a collection, this is where fresh links come from.
 pub fn Heap.get_root(self, root: Root) -> Value fails Error {
+  claim if succeeds and @is_valid() { @owns_value(result) }
+
   @decode(@roots.slots[@roots.find(root)].bits)
 }
 
 // Returns the object that a root links to, or none if it holds nil or a number.
 pub fn Heap.follow_root(self, root: Root) -> Link? fails Error {
+  claim if succeeds and @is_valid() and result is some(target) { @owns(target) }
   claim if @get_root(root) returns :link(link) and link.is_poisoned() { fails :poisoned(_) }
   claim if succeeds and result is some(target) { not target.is_poisoned() }
 
@@ -190,6 +249,10 @@ pub fn Heap.follow_root(self, root: Root) -> Link? fails Error {
 
 // Gives a root another value. Its paths stay as they are.
 pub fn Heap.set_root(edit self, root: Root, value: Value) fails Error {
+  claim if (old self).is_valid() and (old self).owns_value(value) { @is_valid() } by {
+    stays_valid((old self).snapshot(), @snapshot())
+  }
+
   claim if value is :link(link) and @is_old(link) { fails }
   claim if fails { identical(self, old self) }
 
@@ -199,11 +262,17 @@ pub fn Heap.set_root(edit self, root: Root, value: Value) fails Error {
 }
 
 pub fn Heap.paths_of(self, root: Root) -> Paths fails Error {
+  claim if succeeds and @is_valid() { @owns_paths(result) }
+
   @roots.slots[@roots.find(root)].paths
 }
 
 // Says what may be followed from a root from now on. Wider paths don't bring back what was freed.
 pub fn Heap.set_paths(edit self, root: Root, paths: Paths) fails Error {
+  claim if (old self).is_valid() and (old self).owns_paths(paths) { @is_valid() } by {
+    stays_valid((old self).snapshot(), @snapshot())
+  }
+
   claim if fails { identical(self, old self) }
 
   at = @roots.find(root)
@@ -212,6 +281,10 @@ pub fn Heap.set_paths(edit self, root: Root, paths: Paths) fails Error {
 
 // Replaces a root's object by one of its fields, and steps the root's automaton along that field.
 pub fn Heap.advance(edit self, root: Root, index: Int) fails Error {
+  claim if (old self).is_valid() { @is_valid() } by {
+    stays_valid((old self).snapshot(), @snapshot())
+  }
+
   claim if fails { identical(self, old self) }
 
   object = @follow_root(root) else fail :not_an_object
@@ -254,6 +327,43 @@ fn Heap.target(self, value: Value) -> Link? fails Error {
   link
 }
 
+spec fn Heap.snapshot(self) -> Snapshot {
+  Snapshot {
+    words: @words,
+    owners: @owners,
+    roots: @roots.slots,
+    object_count: @object_count,
+    shapes: @shapes,
+    automata: @automata,
+  }
+}
+
+// A new heap is valid, and it stays so as long as it's only given links and paths that it owns.
+pub spec fn Heap.is_valid(self) -> Bool { @snapshot().is_valid() }
+
+// Whether a link could have come from this heap. Each one that does is owned from then on.
+pub spec fn Heap.owns(self, link: Link) -> Bool {
+  link.collections < @collections
+    or (link.collections == @collections
+      and (word.is_link(link.bits) or link.is_poisoned())
+      and @snapshot().is_value(link.bits))
+}
+
+pub spec fn Heap.owns_value(self, value: Value) -> Bool {
+  if value is :link(link) { @owns(link) } else { true }
+}
+
+pub spec fn Heap.owns_paths(self, paths: Paths) -> Bool { @automata.has_paths(paths) }
+
+pub spec fn Heap.owns_all_of(self, earlier: Heap) -> Bool {
+  (every link: Link {
+    if earlier.owns(link) { @owns(link) }
+  })
+    and every paths: Paths {
+      if earlier.owns_paths(paths) { @owns_paths(paths) }
+    }
+}
+
 fn Heap.is_well_formed(self) -> Bool {
   well_formed.is_well_formed(@words, @roots.slots, @object_count, @shapes)
 }
@@ -292,9 +402,11 @@ fn Heap.check_field_count(self, shape: Shape, count: Size) fails Error {
 
 // Writes what comes before an object's fields. The caller has to add them next.
 fn Heap.start_object(edit self, shape: Shape, size: Size) -> Link {
+  spec start = @words.size
   object = Link { bits: word.link(@words.size), collections: @collections }
   @words.push(shapes.header_for(shape))
   if @shapes.layout(shape).is_array { @words.push(u64(size)) }
+  @owners = proof_only(@owners + range_list(start, @words.size + size).map(_ => start))
   @object_count += 1
   object
 }

@@ -1,5 +1,11 @@
 // Laws about several calls. This file is only here for its proofs, and users can't import it.
-import ./livegc { Heap, Link, Number }
+import ./livegc { Heap, Link, Number, Paths }
+
+pub proof fn every_heap_owns_the_ready_made_paths(heap: Heap) {
+  claim heap.owns_paths(Paths.everything())
+  claim heap.owns_paths(Paths.object_only())
+  claim heap.owns_paths(Paths.nothing())
+}
 
 // The link has to be from this heap, which is why it's tried before the collection.
 pub fn is_link_usable_after_collection(edit heap: Heap, link: Link, index: Int) -> Bool {

@@ -33,6 +33,14 @@ pub type Shapes {
   names: List<Text>,
   pub readonly field_names: List<Text>,
 }
+  claim @field_names.size > root_field
+  claim every layout in @layouts { layout.first_field + layout.field_ids <= @field_names.size }
+  // No two fields have the same id, so a transition on one doesn't apply to another.
+  claim every later, layout in @layouts {
+    every earlier in @layouts[..later] {
+      earlier.first_field + earlier.field_ids <= layout.first_field
+    }
+  }
 
 pub fn Shapes.new() -> Shapes { Shapes { layouts: [], names: [], field_names: ["a root"] } }
 
