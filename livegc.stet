@@ -308,8 +308,10 @@ pub fn Heap.collect(edit self) -> ignorable Report {
     @is_well_formed() and result.extra.bytes <= result.freed.bytes
   }
 
+  before: ProofOnly<Snapshot> = proof_only(@snapshot())
   @collections += 1
-  done = collector.collect(edit @words, edit @roots.slots, @object_count, @shapes, @automata)
+  done =
+    collector.collect(edit @words, edit @roots.slots, @object_count, @shapes, @automata, before)
   @object_count = done.kept.objects
   done
 }

@@ -26,6 +26,12 @@ pub spec fn Batch.field_count(self) -> Int { @row_of_field.size }
 
 // Whether the table takes one bit of a mask to another, along a field.
 pub spec fn Batch.leads(self, from: Int, field: Int, to: Int) -> Bool {
+  opaque
+
+  claim if result {
+    0 <= from < max_states and 0 <= to < max_states and 0 <= field < @field_count()
+  }
+
   0 <= from < max_states
     and 0 <= field < @row_of_field.size
     and @row_of_field[field] < @rows.size

@@ -3,6 +3,7 @@ import ./automata { Automata }
 import ./report { Amount, Report }
 import ./roots { Slot }
 import ./shapes { Shapes, root_field }
+import ./snapshot { Snapshot }
 import ./survivors { Survivors }
 import ./trace { trace_paths }
 import ./word { Address }
@@ -14,8 +15,9 @@ pub fn collect(
   object_count: Size,
   shapes: Shapes,
   automata: Automata,
+  heap: ProofOnly<Snapshot>,
 ) -> Report {
-  survivors = trace_paths(edit words, roots, shapes, automata)
+  survivors = trace_paths(edit words, roots, shapes, automata, heap)
 
   var cut_targets = List<Address>()
   mend_roots(edit roots, survivors, edit cut_targets)

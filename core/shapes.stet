@@ -28,6 +28,11 @@ pub fn Extent.field_id(self, at: Size) -> FieldId {
   if @layout.is_array { @layout.first_field } else { @layout.first_field + (at - @start) }
 }
 
+// The same for claims, at any position.
+pub spec fn Extent.id_at(self, at: Int) -> Int {
+  @layout.first_field + if @layout.is_array { 0 } else { at - @start }
+}
+
 pub type Shapes {
   pub readonly layouts: List<Layout>,
   names: List<Text>,

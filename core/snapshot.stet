@@ -1,7 +1,7 @@
 // A heap at one moment, as the claims see it. None of this is compiled.
 import ./automata { Automata }
 import ./roots { Slot }
-import ./shapes { Layout, Shapes }
+import ./shapes { Extent, Layout, Shapes }
 import ./word
 
 // For each word, `owners` has the address of the object that it's a part of.
@@ -35,6 +35,10 @@ pub spec fn Snapshot.start(self, object: Int) -> Int {
 pub spec fn Snapshot.end(self, object: Int) -> Int {
   layout = @layout(object)
   @start(object) + if layout.is_array { Int(@word(object + 1)) } else { layout.field_ids }
+}
+
+pub spec fn Snapshot.is_extent(self, object: Int, fields: Extent) -> Bool {
+  fields.start == @start(object) and fields.end == @end(object) and fields.layout == @layout(object)
 }
 
 pub spec fn Snapshot.is_field(self, at: Int) -> Bool {

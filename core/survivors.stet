@@ -13,10 +13,18 @@ data Block { bits: u64 = 0, starts: u64 = 0, kept_before: Size = 0 }
 pub type Survivors { blocks: List<Block> }
 
 pub spec fn Survivors.is_kept(self, at: Int) -> Bool {
+  opaque
+
+  claim if result { 0 <= at < @capacity() }
+
   0 <= at < @blocks.size * block_size and has_bit(@blocks[at / block_size].bits, at % block_size)
 }
 
 pub spec fn Survivors.is_start(self, at: Int) -> Bool {
+  opaque
+
+  claim if result { 0 <= at < @capacity() }
+
   0 <= at < @blocks.size * block_size and has_bit(@blocks[at / block_size].starts, at % block_size)
 }
 

@@ -3,12 +3,17 @@
 // The unit of work is an object and the states that a path reaches it in. An object's header has a
 // mask of the states that it has been visited in, so each pair of object and state is traced once,
 // and an object that's reached again in a new state is traced for that state too.
+part proofs/trace
+
 import ./automata { Automata }
 import ./batch { Batch }
+import ./marks { is_marked_copy, keeps_only_needed }
+import ./reach { is_followed, is_needed, may_step, reaches, reaches_next }
 import ./roots { Slot }
-import ./shapes { Shapes }
+import ./shapes { Extent, Shapes }
+import ./snapshot { Snapshot, object_is_whole, target }
 import ./survivors { Survivors }
-import ./word { Address, States }
+import ./word { Address, States, has_state, max_states }
 import ./worklist { Worklist }
 
 data Visit { address: Address, states: States }
@@ -19,6 +24,9 @@ type Tracer {
   // The objects whose masks have to be cleared before the next batch gives the bits a new meaning.
   visited: List<Address>,
   survivors: Survivors,
+  // The heap as it was before the trace.
+  heap: ProofOnly<Snapshot>,
+  lanes: ProofOnly<List<Lane>>,
 }
 
 // Returns the objects that are reached, and marks each link that's followed as taken. The
@@ -28,12 +36,15 @@ pub fn trace_paths(
   roots: [Slot],
   shapes: Shapes,
   automata: Automata,
+  heap: ProofOnly<Snapshot>,
 ) -> Survivors {
   var tracer = Tracer {
     batch: Batch(shapes.field_names.size),
     pending: Worklist<Visit>.of([], Visit { address: 0, states: 0 }),
     visited: [],
     survivors: Survivors(words.size),
+    heap,
+    lanes: proof_only([]),
   }
 
   var starts = roots.filter(root => root.is_followed())
@@ -58,37 +69,125 @@ pub fn trace_paths(
 }
 
 fn Tracer.drain(edit self, edit words: [u64], shapes: Shapes, is_last_batch: Bool) {
-  while @pending.next(words, visit => visit.address) is some(visit) {
-    @visit(edit words, shapes, visit, is_last_batch)
+  spec was_sound = (old self).is_sound(old words, shapes, is_last_batch)
+  claim if was_sound {
+    @is_sound(words, shapes, is_last_batch) and @carries_on(words, old self, old words)
+  }
+
+  claim every object: Int, bit: Int { not is_pending(@pending, object, bit) }
+
+  while @visit_next(edit words, shapes, is_last_batch) {
+    invariant if was_sound {
+      @is_sound(words, shapes, is_last_batch) and @carries_on(words, old self, old words)
+    }
   }
 }
 
-inline fn Tracer.visit(
+// Returns false if there was nothing left to visit.
+inline fn Tracer.visit_next(
   edit self,
   edit words: [u64],
   shapes: Shapes,
-  visit: Visit,
   is_last_batch: Bool,
-) {
+) -> Bool {
+  spec was_sound = (old self).is_sound(old words, shapes, is_last_batch)
+  claim if was_sound { @is_sound(words, shapes, is_last_batch) }
+  claim if was_sound { @carries_on(words, old self, old words) }
+  claim result or every object: Int, bit: Int { not is_pending(@pending, object, bit) }
+
+  visit = next_visit(edit @pending, words) else return false
   header = words[visit.address]
   seen = word.states(header)
   new_states = visit.states & ~seen
-  if new_states == 0 { return }
+  prove every bit in 0..max_states {
+    has_state(new_states, bit) == (has_state(visit.states, bit) and not has_state(seen, bit))
+  }
+
+  if new_states == 0 { return true }
 
   fields = shapes.extent(words, visit.address)
+  proof if was_sound {
+    prove is_pending(old @pending, visit.address, new_states.trailing_zeros())
+    prove @heap.is_object(visit.address) and is_needed(@heap, visit.address)
+    object_is_whole(@heap, visit.address)
+    prove @heap.is_extent(visit.address, fields)
+  }
+
   words[visit.address] = word.with_states(header, seen | new_states)
   if seen == 0 {
     @survivors.keep(visit.address, fields.end)
     if not is_last_batch { @visited.push(visit.address) }
   }
 
+  prove if was_sound {
+    keeps_only_needed(@survivors, @heap) and @survivors.is_start(visit.address)
+  }
+
+  prove if was_sound {
+    every at in fields.start..fields.end {
+      @heap.owner(at) == visit.address
+        and word.is_link(words[at]) == @heap.holds_link(at)
+        and target(words[at]) == target(@heap.word(at))
+        and fields.id_at(at) == @heap.field_id(at)
+    }
+  }
+
+  follow_links(edit words, edit @pending, @batch, fields, new_states)
+  proof if was_sound {
+    prove is_visit(old self, old words, visit.address, new_states, self, words)
+    visit_is_sound(old self, old words, visit.address, new_states, self, words)
+    visit_is_complete(old self, old words, visit.address, new_states, self, words)
+  }
+
+  true
+}
+
+inline fn next_visit(edit pending: Worklist<Visit>, words: [u64]) -> Visit? {
+  claim every object: Int, bit: Int {
+    is_pending(old pending, object, bit)
+      == (is_pending(pending, object, bit)
+        or (result is some(visit) and visit.address == object and has_state(visit.states, bit)))
+  }
+
+  claim result is not none or every object: Int, bit: Int { not is_pending(pending, object, bit) }
+
+  pending.next(words, visit => visit.address)
+}
+
+inline fn add_visit(edit pending: Worklist<Visit>, link: u64, states: States) {
+  claim every object: Int, bit: Int {
+    is_pending(pending, object, bit)
+      == (is_pending(old pending, object, bit)
+        or (object == target(link) and has_state(states, bit)))
+  }
+
+  pending.push(Visit { address: word.address(link), states })
+}
+
+// Takes each of an object's links that one of these states has a transition on.
+inline fn follow_links(
+  edit words: [u64],
+  edit pending: Worklist<Visit>,
+  batch: Batch,
+  fields: Extent,
+  states: States,
+) {
+  claim has_followed(old words, old pending, batch, fields, states, fields.end, words, pending)
+
   for at in fields.start..fields.end {
+    invariant has_followed(old words, old pending, batch, fields, states, at, words, pending)
+
     bits = words[at]
     if not word.is_link(bits) { continue }
-    states = @batch.step(new_states, fields.field_id(at))
-    if states == 0 { continue }
+    next = batch.step(states, fields.field_id(at))
+    prove every to in 0..max_states {
+      has_state(next, to) == leads_from(batch, states, fields.id_at(at), to)
+    }
+
+    if next == 0 { continue }
+    prove leads_from(batch, states, fields.id_at(at), next.trailing_zeros())
     words[at] = word.taken(bits)
-    @pending.push(Visit { address: word.address(bits), states })
+    add_visit(edit pending, bits, next)
   }
 }
 
