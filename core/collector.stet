@@ -17,6 +17,9 @@ pub fn collect(
   automata: Automata,
   heap: ProofOnly<Snapshot>,
 ) -> Report {
+  proved require heap.words == words and heap.roots == roots and heap.object_count == object_count
+  proved require identical(heap.shapes, shapes) and identical(heap.automata, automata)
+
   survivors = trace_paths(edit words, roots, shapes, automata, heap)
 
   var cut_targets = List<Address>()

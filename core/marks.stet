@@ -4,6 +4,21 @@ import ./snapshot { Snapshot }
 import ./survivors { Survivors }
 import ./word
 
+// The survivors are exactly the needed objects, and the marked links are exactly the followed ones.
+pub spec fn is_traced(words: [u64], survivors: Survivors, heap: Snapshot) -> Bool {
+  is_marked_copy(words, heap)
+    and keeps_just_needed(survivors, heap)
+    and every at in 0..heap.size() {
+      if is_followed(heap, at) { word.is_taken(words[at]) }
+    }
+}
+
+pub spec fn keeps_just_needed(survivors: Survivors, heap: Snapshot) -> Bool {
+  survivors.is_finished() and keeps_only_needed(survivors, heap) and every object: Int {
+    if is_needed(heap, object) { survivors.is_start(object) }
+  }
+}
+
 // The words differ from the heap's only by the states in headers, and marks on followed links.
 pub spec fn is_marked_copy(words: [u64], heap: Snapshot) -> Bool {
   words.size == heap.size() and every at in 0..heap.size() { is_marked_word(words[at], heap, at) }

@@ -40,6 +40,7 @@ pub type Shapes {
 }
   claim @field_names.size > root_field
   claim every layout in @layouts { layout.first_field + layout.field_ids <= @field_names.size }
+  claim every layout in @layouts { not layout.is_array or layout.field_ids == 1 }
   // No two fields have the same id, so a transition on one doesn't apply to another.
   claim every later, layout in @layouts {
     every earlier in @layouts[..later] {
@@ -58,6 +59,8 @@ pub fn Shapes.add_array(edit self, name: Str) -> Shape {
 }
 
 fn Shapes.add(edit self, name: Str, take field_names: List<Text>, is_array: Bool) -> Shape {
+  proved require not is_array or field_names.size == 1
+
   shape = Shape { id: u32(@layouts.size) }
   @layouts.push(Layout { first_field: @field_names.size, field_ids: field_names.size, is_array })
   @names.push(name)

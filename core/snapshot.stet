@@ -122,6 +122,7 @@ pub proof fn object_is_whole(heap: Snapshot, object: Int) {
 pub proof fn word_has_owner(heap: Snapshot, at: Int) {
   require heap.has_whole_objects(), 0 <= at < heap.size()
   claim heap.is_object(heap.owner(at)) and heap.owner(at) <= at < heap.end(heap.owner(at))
+  claim if heap.is_field(at) { 0 <= heap.field_id(at) < heap.shapes.field_names.size }
 }
 
 // A heap stays valid if its fields and roots are given valid values, and it gains shapes or

@@ -3,15 +3,17 @@
 // The unit of work is an object and the states that a path reaches it in. An object's header has a
 // mask of the states that it has been visited in, so each pair of object and state is traced once,
 // and an object that's reached again in a new state is traced for that state too.
-part proofs/trace
+part proofs/trace, proofs/batches
 
-import ./automata { Automata }
+import ./automata { Automata, Machine, leads }
 import ./batch { Batch }
-import ./marks { is_marked_copy, keeps_only_needed }
-import ./reach { is_followed, is_needed, may_step, reaches, reaches_next }
+import ./marks { is_marked_copy, is_traced, keeps_only_needed }
+import ./reach {
+  is_followed, is_needed, may_step, reaches, reaches_next, reaches_only, reaches_start,
+}
 import ./roots { Slot }
 import ./shapes { Extent, Shapes }
-import ./snapshot { Snapshot, object_is_whole, target }
+import ./snapshot { Snapshot, object_is_whole, target, word_has_owner }
 import ./survivors { Survivors }
 import ./word { Address, States, has_state, max_states }
 import ./worklist { Worklist }
@@ -38,6 +40,10 @@ pub fn trace_paths(
   automata: Automata,
   heap: ProofOnly<Snapshot>,
 ) -> Survivors {
+  proved require heap.words == words and heap.roots == roots
+  proved require identical(heap.shapes, shapes) and identical(heap.automata, automata)
+  claim if heap.is_valid() { is_traced(words, result, heap) }
+
   var tracer = Tracer {
     batch: Batch(shapes.field_names.size),
     pending: Worklist<Visit>.of([], Visit { address: 0, states: 0 }),
@@ -47,31 +53,108 @@ pub fn trace_paths(
     lanes: proof_only([]),
   }
 
-  var starts = roots.filter(root => root.is_followed())
-  starts.sort_by_int(root => root.paths.automaton)
-  for group in starts.chunks_by(root => root.paths.automaton) {
+  starts = followed_roots(roots)
+  groups = starts.chunks_by(root => root.paths.automaton)
+  proof groups_have_every_root(starts)
+  for done, group in groups {
+    invariant identical(tracer.heap, heap)
+    invariant if heap.is_valid() { tracer.is_ready(words, shapes) }
+    invariant every earlier in groups[..done] {
+      every root in earlier {
+        if heap.is_valid() { tracer.accounts_for(words, root) }
+      }
+    }
+
     machine = automata.machines[group[0].paths.automaton]
     if not tracer.batch.has_room_for(machine) {
       tracer.drain(edit words, shapes, is_last_batch: false)
       tracer.start_next_batch(edit words)
     }
 
-    shift = tracer.batch.add(machine)
-    for root in group {
-      states = root.paths.states << shift
-      tracer.pending.push(Visit { address: word.address(root.bits), states })
-    }
+    tracer.add_roots(machine, group, proof_only(words))
+  }
+
+  prove every root in starts {
+    if heap.is_valid() { tracer.accounts_for(words, root) }
   }
 
   tracer.drain(edit words, shapes, is_last_batch: true)
+  proof if heap.is_valid() { covered_roots_need_no_more(heap, tracer.survivors, words) }
   tracer.survivors.finish()
   tracer.survivors
+}
+
+// The roots that have anything to trace, with those that share an automaton together.
+fn followed_roots(roots: [Slot]) -> List<Slot> {
+  claim every root in result { roots.has(root) and root.is_followed() }
+  claim every root in roots {
+    if root.is_followed() { result.has(root) }
+  }
+
+  var starts = roots.filter(root => root.is_followed())
+  starts.sort_by_int(root => root.paths.automaton)
+  starts
+}
+
+// Adds a machine to the batch, along with a first visit for each of the roots that use it.
+fn Tracer.add_roots(edit self, machine: Machine, group: [Slot], words: ProofOnly<List<u64>>) {
+  require not group.is_empty()
+  spec heap = old @heap
+  spec automaton = group[0].paths.automaton
+  spec was_ready = (old self).is_ready(words, heap.shapes)
+    and heap.automata.machines.get(automaton) == machine
+    and every root in group {
+      heap.roots.has(root) and root.is_followed() and root.paths.automaton == automaton
+    }
+
+  claim if was_ready { @is_ready(words, heap.shapes) }
+  claim every root: Slot {
+    if was_ready and (group.has(root) or (old self).accounts_for(words, root)) {
+      @accounts_for(words, root)
+    }
+  }
+
+  shift = @batch.add(machine)
+  @lanes = proof_only(with_lanes(@lanes, automaton, machine.state_count))
+  proof if was_ready { new_lanes_are_ready(old self, self, words, automaton) }
+
+  for done, root in group {
+    invariant if was_ready { @wants_all_pending() }
+    invariant every object: Int, bit: Int {
+      if is_pending(old @pending, object, bit) { is_pending(@pending, object, bit) }
+    }
+
+    invariant every earlier in group[..done] {
+      if was_ready { @has_started(words, earlier, shift) }
+    }
+
+    states = root.paths.states << shift
+    prove every bit in 0..max_states {
+      has_state(states, bit) == has_state(root.paths.states, bit - shift)
+    }
+
+    prove every bit in 0..max_states {
+      if was_ready and has_state(states, bit) { is_wanted(heap, @lanes, target(root.bits), bit) }
+    } by {
+      reaches_start(heap, root, target(root.bits), bit - shift)
+    }
+
+    add_visit(edit @pending, root.bits, states)
+  }
 }
 
 fn Tracer.drain(edit self, edit words: [u64], shapes: Shapes, is_last_batch: Bool) {
   spec was_sound = (old self).is_sound(old words, shapes, is_last_batch)
   claim if was_sound {
     @is_sound(words, shapes, is_last_batch) and @carries_on(words, old self, old words)
+  }
+
+  claim every root in @heap.roots {
+    if was_sound and (old self).accounts_for(old words, root) {
+      is_covered(@heap, root, @survivors, words)
+    }
+  } by {
+    drained_batch_covers(old self, old words, self, words, root, is_last_batch)
   }
 
   claim every object: Int, bit: Int { not is_pending(@pending, object, bit) }
@@ -192,7 +275,26 @@ inline fn follow_links(
 }
 
 fn Tracer.start_next_batch(edit self, edit words: [u64]) {
-  for address in @visited { words[address] = word.with_states(words[address], 0) }
+  spec heap = old @heap
+  spec was_drained = (old self).is_sound(old words, heap.shapes, false)
+    and every object: Int, bit: Int { not is_pending(old @pending, object, bit) }
+  claim if was_drained { @is_ready(words, heap.shapes) }
+  claim every root: Slot {
+    if was_drained and is_covered(heap, root, @survivors, old words) {
+      is_covered(heap, root, @survivors, words)
+    }
+  }
+
+  for done, address in @visited {
+    invariant words.size == old words.size
+    invariant every at, was in old words {
+      words[at] == if @visited[..done].has(at) { word.with_states(was, 0) } else { was }
+    }
+
+    words[address] = word.with_states(words[address], 0)
+  }
+
   @visited.clear()
   @batch.clear()
+  @lanes = proof_only([])
 }
