@@ -1,9 +1,16 @@
 // A collection traces the permitted paths, mends the survivors' links, and slides them together.
+part proofs/mending
+
 import ./automata { Automata }
+import ./marks { is_traced, is_traced_word, keeps_just_needed }
+import ./outcome {
+  cuts_before, is_cut, is_cut_root, is_moved_link, is_new_root, is_new_word, new_position, survives,
+}
+import ./reach { is_reachable, needed_is_reachable, root_is_reachable, target_is_reachable }
 import ./report { Amount, Report }
 import ./roots { Slot }
-import ./shapes { Shapes, root_field }
-import ./snapshot { Snapshot }
+import ./shapes { Extent, Shapes, root_field }
+import ./snapshot { Snapshot, object_is_whole, target, word_has_owner }
 import ./survivors { Survivors }
 import ./trace { trace_paths }
 import ./word { Address }
@@ -23,8 +30,8 @@ pub fn collect(
   survivors = trace_paths(edit words, roots, shapes, automata, heap)
 
   var cut_targets = List<Address>()
-  mend_roots(edit roots, survivors, edit cut_targets)
-  mend_objects(edit words, shapes, survivors, edit cut_targets)
+  mend_roots(edit roots, survivors, edit cut_targets, heap)
+  mend_objects(edit words, shapes, survivors, edit cut_targets, heap)
   poisoned_links = cut_targets.size
   extra = measure_useless(edit words, shapes, survivors, cut_targets)
 
@@ -39,46 +46,159 @@ pub fn collect(
   }
 }
 
-fn mend_roots(edit roots: [Slot], survivors: Survivors, edit cut_targets: List<Address>) {
-  for edit root in roots {
+fn mend_roots(
+  edit roots: [Slot],
+  survivors: Survivors,
+  edit cut_targets: List<Address>,
+  heap: ProofOnly<Snapshot>,
+) {
+  proved require roots == heap.roots and cut_targets.is_empty()
+  spec was_traced = heap.is_valid() and keeps_just_needed(survivors, heap)
+  claim every index, was in heap.roots {
+    if was_traced { is_new_root(heap, was, roots[index]) }
+  }
+
+  claim if was_traced { lists_cuts(cut_targets, heap, 0) }
+
+  for done, edit root in roots {
+    invariant every index, was in heap.roots {
+      if index >= done {
+        roots[index] == was
+      } else if was_traced {
+        is_new_root(heap, was, roots[index])
+      }
+    }
+
+    invariant cut_targets.size == heap.roots[..done].count(was => is_cut_root(was))
+    invariant every was in heap.roots[..done] {
+      if is_cut_root(was) { lists(cut_targets, was.bits) }
+    }
+
+    invariant if was_traced { are_reachable(cut_targets, heap) }
+
     if root.is_followed() {
-      root.bits = moved(root.bits, survivors)
+      root.bits = moved(root.bits, survivors, heap)
     } else if word.is_link(root.bits) {
+      proof root_is_reachable(heap, root)
       cut_targets.push(word.address(root.bits))
       root.bits = word.poison(root_field)
     }
   }
 }
 
-// Points each link that was taken at its target's new address, and poisons the rest. That includes
-// a link whose target survives by another path, so that a wrong automaton fails every time.
 fn mend_objects(
   edit words: [u64],
   shapes: Shapes,
   survivors: Survivors,
   edit cut_targets: List<Address>,
+  heap: ProofOnly<Snapshot>,
 ) {
-  var cursor = survivors.first()
-  spec var done = 0
-  while survivors.next(edit cursor, proof_only(done)) is some(address) {
-    invariant survivors.is_at(cursor, done)
+  proved require identical(shapes, heap.shapes)
+  spec was_traced = heap.is_valid()
+    and is_traced(old words, survivors, heap)
+    and lists_cuts(old cut_targets, heap, 0)
+  claim if was_traced {
+    is_mended(words, old words, heap, heap.size()) and lists_cuts(cut_targets, heap, heap.size())
+  }
 
-    spec done = address + 1
+  var cursor = survivors.first()
+
+  // These are just after the latest survivor's header, and just after its last field.
+  spec var from = 0, done = 0
+  while survivors.next(edit cursor, proof_only(from)) is some(address) {
+    invariant survivors.is_at(cursor, from)
+    invariant if was_traced {
+      from <= done <= heap.size()
+        and is_mended(words, old words, heap, done)
+        and lists_cuts(cut_targets, heap, done)
+    }
+
+    invariant every object in 0..done {
+      if was_traced and heap.is_object(object) { object < from and heap.end(object) <= done }
+    }
+
+    proof if was_traced {
+      object_is_whole(heap, address)
+      prove every at in done..address { not survives(heap, at) } by { word_has_owner(heap, at) }
+      garbage_needs_no_mending(words, old words, cut_targets, heap, done, address)
+    }
+
     fields = shapes.extent(words, address)
+    prove if was_traced { heap.is_extent(address, fields) }
     words[address] = word.with_states(words[address], 0)
-    for at in fields.start..fields.end {
-      bits = words[at]
-      if word.is_taken(bits) {
-        words[at] = moved(bits, survivors)
-      } else if word.is_link(bits) {
-        cut_targets.push(word.address(bits))
-        words[at] = word.poison(fields.field_id(at))
+    proof if was_traced {
+      prove every at in address..fields.start {
+        words[at] == heap.word(at) and not heap.holds_link(at)
+      }
+
+      prove every at in address..=fields.start {
+        cuts_before(heap, at) == cuts_before(heap, address)
       }
     }
+
+    for at in fields.start..fields.end {
+      invariant if was_traced {
+        is_mended(words, old words, heap, at) and lists_cuts(cut_targets, heap, at)
+      }
+
+      prove if was_traced {
+        survives(heap, at)
+          and fields.id_at(at) == heap.field_id(at)
+          and words[at] == (old words)[at]
+      }
+
+      mend_field(edit words[at], at, fields, survivors, edit cut_targets, heap)
+    }
+
+    spec from = address + 1
+    spec done = fields.end
+  }
+
+  proof if was_traced {
+    prove every at in done..heap.size() { not survives(heap, at) } by { word_has_owner(heap, at) }
+    garbage_needs_no_mending(words, old words, cut_targets, heap, done, heap.size())
   }
 }
 
-fn moved(link: u64, survivors: Survivors) -> u64 {
+// Points a link that was taken at its target's new address, and poisons any other. That includes
+// a link whose target survives by another path, so that a wrong automaton fails every time.
+inline fn mend_field(
+  edit bits: u64,
+  at: Size,
+  fields: Extent,
+  survivors: Survivors,
+  edit cut_targets: List<Address>,
+  heap: ProofOnly<Snapshot>,
+) {
+  spec was_traced = heap.is_valid()
+    and keeps_just_needed(survivors, heap)
+    and survives(heap, at)
+    and heap.is_field(at)
+    and fields.id_at(at) == heap.field_id(at)
+    and is_traced_word(old bits, heap, at)
+    and lists_cuts(old cut_targets, heap, at)
+  claim if was_traced {
+    is_new_word(heap, at, bits) and lists_cuts(cut_targets, heap, at + 1)
+  }
+
+  if word.is_taken(bits) {
+    bits = moved(bits, survivors, heap)
+  } else if word.is_link(bits) {
+    proof if was_traced {
+      needed_is_reachable(heap, heap.owner(at))
+      target_is_reachable(heap, at)
+    }
+
+    cut_targets.push(word.address(bits))
+    bits = word.poison(fields.field_id(at))
+  }
+}
+
+fn moved(link: u64, survivors: Survivors, heap: ProofOnly<Snapshot>) -> u64 {
+  claim if keeps_just_needed(survivors, heap) { is_moved_link(heap, link, result) } by {
+    rank_is_new_position(survivors, heap, target(link))
+  }
+
   word.link(survivors.new_position(word.address(link)))
 }
 

@@ -6,11 +6,13 @@ import ./word
 
 // The survivors are exactly the needed objects, and the marked links are exactly the followed ones.
 pub spec fn is_traced(words: [u64], survivors: Survivors, heap: Snapshot) -> Bool {
-  is_marked_copy(words, heap)
-    and keeps_just_needed(survivors, heap)
-    and every at in 0..heap.size() {
-      if is_followed(heap, at) { word.is_taken(words[at]) }
-    }
+  keeps_just_needed(survivors, heap)
+    and words.size == heap.size()
+    and every at in 0..heap.size() { is_traced_word(words[at], heap, at) }
+}
+
+pub spec fn is_traced_word(bits: u64, heap: Snapshot, at: Int) -> Bool {
+  is_marked_word(bits, heap, at) and (not is_followed(heap, at) or word.is_taken(bits))
 }
 
 pub spec fn keeps_just_needed(survivors: Survivors, heap: Snapshot) -> Bool {

@@ -42,6 +42,8 @@ pub spec fn reaches(heap: Snapshot, root: Slot, object: Int, state: Int) -> Bool
 pub spec fn is_needed(heap: Snapshot, object: Int) -> Bool {
   opaque
 
+  claim if result { 0 <= object < 1 << 61 }
+
   any root in heap.roots {
     any state in 0..max_states { reaches(heap, root, object, state) }
   }

@@ -1,0 +1,63 @@
+// What a collection has to do, in terms of the heap before it. None of this is compiled.
+import ./reach { is_followed, is_needed }
+import ./roots { Slot }
+import ./shapes { root_field }
+import ./snapshot { Snapshot, count_below, target }
+import ./word
+
+// Whether the word at this position is kept.
+pub spec fn survives(heap: Snapshot, at: Int) -> Bool {
+  0 <= at < heap.size() and is_needed(heap, heap.owner(at))
+}
+
+pub spec fn new_position(heap: Snapshot, at: Int) -> Int {
+  opaque
+
+  claim 0 <= result <= max(at, 0)
+
+  count_below(at, earlier => survives(heap, earlier))
+}
+
+// A link is kept if some path takes it, and is otherwise poisoned. Any other word stays as it is.
+pub spec fn is_new_word(heap: Snapshot, at: Int, bits: u64) -> Bool {
+  opaque
+
+  if not heap.holds_link(at) {
+    bits == heap.word(at)
+  } else if is_followed(heap, at) {
+    is_moved_link(heap, heap.word(at), bits)
+  } else {
+    is_poison_from(bits, heap.field_id(at))
+  }
+}
+
+pub spec fn is_new_root(heap: Snapshot, was: Slot, now: Slot) -> Bool {
+  now.paths == was.paths
+    and now.generation == was.generation
+    and if not word.is_link(was.bits) {
+      now.bits == was.bits
+    } else if was.paths.states != 0 {
+      is_moved_link(heap, was.bits, now.bits)
+    } else {
+      is_poison_from(now.bits, root_field)
+    }
+}
+
+pub spec fn is_moved_link(heap: Snapshot, was: u64, now: u64) -> Bool {
+  word.is_link(now) and not word.is_taken(now) and target(now) == new_position(heap, target(was))
+}
+
+pub spec fn is_poison_from(bits: u64, field: Int) -> Bool {
+  word.is_poison(bits) and target(bits) == field
+}
+
+// Whether the word at this position is a link that gets poisoned.
+pub spec fn is_cut(heap: Snapshot, at: Int) -> Bool {
+  survives(heap, at) and heap.holds_link(at) and not is_followed(heap, at)
+}
+
+pub spec fn is_cut_root(root: Slot) -> Bool { word.is_link(root.bits) and root.paths.states == 0 }
+
+pub spec fn cuts_before(heap: Snapshot, end: Int) -> Int {
+  count_below(end, at => is_cut(heap, at))
+}
