@@ -1,16 +1,20 @@
 // A collection traces the permitted paths, mends the survivors' links, and slides them together.
-part proofs/mending
+part proofs/mending, proofs/measuring
 
 import ./automata { Automata }
 import ./marks { is_traced, is_traced_word, keeps_just_needed }
 import ./outcome {
-  cuts_before, is_cut, is_cut_root, is_moved_link, is_new_root, is_new_word, new_position, survives,
+  cuts_before, is_amount_of, is_useless, is_cut, is_cut_root, is_moved_link, is_new_root,
+  is_new_word, new_position, survives,
 }
-import ./reach { is_reachable, needed_is_reachable, root_is_reachable, target_is_reachable }
+import ./reach {
+  followed_link_joins_needed_objects, is_followed, is_needed, reachable_only, root_is_needed,
+  is_reachable, needed_is_reachable, root_is_reachable, target_is_reachable,
+}
 import ./report { Amount, Report }
 import ./roots { Slot }
 import ./shapes { Extent, Shapes, root_field }
-import ./snapshot { Snapshot, object_is_whole, target, word_has_owner }
+import ./snapshot { Snapshot, count_below, object_is_whole, target, word_has_owner }
 import ./survivors { Survivors }
 import ./trace { trace_paths }
 import ./word { Address }
@@ -33,7 +37,7 @@ pub fn collect(
   mend_roots(edit roots, survivors, edit cut_targets, heap)
   mend_objects(edit words, shapes, survivors, edit cut_targets, heap)
   poisoned_links = cut_targets.size
-  extra = measure_useless(edit words, shapes, survivors, cut_targets)
+  extra = measure_useless(edit words, shapes, survivors, cut_targets, heap)
 
   kept_count = survivors.count()
   size_before = words.size
@@ -210,18 +214,83 @@ fn measure_useless(
   shapes: Shapes,
   survivors: Survivors,
   take cut_targets: List<Address>,
+  heap: ProofOnly<Snapshot>,
 ) -> Amount {
+  proved require identical(shapes, heap.shapes) and words.size == heap.size()
+  spec was_mended = heap.is_valid()
+    and keeps_just_needed(survivors, heap)
+    and lists_cuts(old cut_targets, heap, heap.size())
+    and every at, bits in old words { survives(heap, at) or bits == heap.word(at) }
+  claim if was_mended {
+    is_amount_of(result, heap, object => is_useless(heap, object))
+  }
+
+  claim if was_mended { has_only_marked_useless(words, old words, heap) }
+
   var pending = Worklist<Address>.of(cut_targets, 0), objects = 0, size = 0
-  while pending.next(words, address => address) is some(address) {
-    if survivors.has(address) or word.states(words[address]) != 0 { continue }
-    fields = shapes.extent(words, address)
-    words[address] = word.with_states(words[address], 1)
-    objects += 1
-    size += fields.end - address
-    for bits in words[fields.start..fields.end] {
-      if word.is_link(bits) { pending.push(word.address(bits)) }
+  proof if was_mended {
+    cut_links_are_the_only_loose_ends(words, pending, old cut_targets, heap)
+    prove every object: Int { not is_counted(words, heap, object) } by {
+      object_is_whole(heap, object)
     }
   }
 
+  while pending.next(words, address => address) is some(address) {
+    invariant if was_mended { has_only_marked_useless(words, old words, heap) }
+    invariant if was_mended { has_no_loose_ends(words, pending, heap) }
+    invariant if was_mended { is_tally(objects, size, words, heap) }
+    invariant every object: Address {
+      if was_mended and pending.has(object) {
+        heap.is_object(object) and is_reachable(heap, object)
+      }
+    }
+
+    prove if was_mended { survivors.is_kept(address) == is_needed(heap, address) }
+    if survivors.has(address) or word.states(words[address]) != 0 { continue }
+
+    spec unmarked = words
+    fields = shapes.extent(words, address)
+    words[address] = word.with_states(words[address], 1)
+    proof if was_mended {
+      object_is_whole(heap, address)
+      prove every at in address + 1..heap.end(address) { words[at] == heap.word(at) }
+      prove heap.is_extent(address, fields)
+      tallies_one_more(objects, size, unmarked, words, heap, address)
+      prove every at in fields.start..fields.end {
+        if word.is_link(words[at]) {
+          heap.is_object(target(words[at])) and is_reachable(heap, target(words[at]))
+        }
+      } by {
+        target_is_reachable(heap, at)
+      }
+    }
+
+    objects += 1
+    size += fields.end - address
+    add_targets(edit pending, words, fields)
+  }
+
+  proof if was_mended {
+    all_useless_are_counted(words, pending, heap)
+    prove every object: Int { is_counted(words, heap, object) == is_useless(heap, object) }
+  }
+
   Amount.of_words(objects, size)
+}
+
+inline fn add_targets(edit pending: Worklist<Address>, words: [u64], fields: Extent) {
+  claim every object: Address {
+    pending.has(object)
+      == ((old pending).has(object) or has_link_to(object, words, fields.start, fields.end))
+  }
+
+  for done, bits in words[fields.start..fields.end] {
+    invariant every object: Address {
+      pending.has(object)
+        == ((old pending).has(object)
+          or has_link_to(object, words, fields.start, fields.start + done))
+    }
+
+    if word.is_link(bits) { pending.push(word.address(bits)) }
+  }
 }

@@ -1,9 +1,10 @@
 // What a collection has to do, in terms of the heap before it. None of this is compiled.
-import ./reach { is_followed, is_needed }
+import ./reach { is_followed, is_needed, is_reachable }
 import ./roots { Slot }
 import ./shapes { root_field }
 import ./snapshot { Snapshot, count_below, target }
 import ./word
+import ./report { Amount }
 
 // Whether the word at this position is kept.
 pub spec fn survives(heap: Snapshot, at: Int) -> Bool {
@@ -60,4 +61,15 @@ pub spec fn is_cut_root(root: Slot) -> Bool { word.is_link(root.bits) and root.p
 
 pub spec fn cuts_before(heap: Snapshot, end: Int) -> Int {
   count_below(end, at => is_cut(heap, at))
+}
+
+// An object that's freed, although plain tracing would have kept it.
+pub spec fn is_useless(heap: Snapshot, object: Int) -> Bool {
+  heap.is_object(object) and is_reachable(heap, object) and not is_needed(heap, object)
+}
+
+// The amount is that of the objects that pass a test, with all of their words.
+pub spec fn is_amount_of(amount: Amount, heap: Snapshot, test: fn(Int) -> Bool) -> Bool {
+  amount.objects == count_below(heap.size(), at => heap.is_object(at) and test(at))
+    and amount.bytes == 8 * count_below(heap.size(), at => test(heap.owner(at)))
 }
