@@ -6,6 +6,8 @@ pub module
 import ./core/automata { Automata }
 import ./core/collector
 import ./core/errors
+import ./core/moving
+import ./core/outcome { is_collected, is_report_on }
 import ./core/report
 import ./core/roots { Roots }
 import ./core/shapes { Shapes }
@@ -47,7 +49,7 @@ pub type Heap {
 }
   // Only a collection makes links stale, and nothing makes them fresh again.
   claim every method except [collect] { @collections == old @collections }
-  claim every pub method except [collect] { @owns_all_of(old self) }
+  claim every pub method { @owns_all_of(old self) }
 
 pub fn Heap.new() -> Heap {
   claim result.is_valid()
@@ -304,6 +306,12 @@ pub fn Heap.collect(edit self) -> ignorable Report {
   claim @collections == old @collections + 1
   claim result.kept.bytes == @used_bytes()
   claim result.kept.bytes + result.freed.bytes == (old self).used_bytes()
+
+  // It keeps, frees and poisons just what core/outcome.stet says, and reports that exactly.
+  claim if (old self).is_valid() { is_collected((old self).snapshot(), @snapshot()) }
+  claim if (old self).is_valid() { is_report_on(result, (old self).snapshot()) }
+  claim if (old self).is_valid() { @is_valid() }
+
   tested claim if (old self).is_well_formed() {
     @is_well_formed() and result.extra.bytes <= result.freed.bytes
   }
@@ -313,6 +321,8 @@ pub fn Heap.collect(edit self) -> ignorable Report {
   done =
     collector.collect(edit @words, edit @roots.slots, @object_count, @shapes, @automata, before)
   @object_count = done.kept.objects
+  @owners = proof_only(moving.new_owners(before))
+  proof if before.is_valid() { moving.collected_heap_is_valid(before, @snapshot()) }
   done
 }
 

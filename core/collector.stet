@@ -4,8 +4,8 @@ part proofs/mending, proofs/measuring
 import ./automata { Automata }
 import ./marks { is_traced, is_traced_word, keeps_just_needed }
 import ./outcome {
-  cuts_before, is_amount_of, is_useless, is_cut, is_cut_root, is_moved_link, is_new_root,
-  is_new_word, new_position, survives,
+  are_new_roots, are_new_words, is_report_on, cuts_before, is_useless_amount, is_useless, is_cut,
+  is_cut_root, is_moved_link, is_new_root, is_new_word, needed_before, new_position, survives,
 }
 import ./reach {
   followed_link_joins_needed_objects, is_followed, is_needed, reachable_only, root_is_needed,
@@ -30,6 +30,10 @@ pub fn collect(
 ) -> Report {
   proved require heap.words == words and heap.roots == roots and heap.object_count == object_count
   proved require identical(heap.shapes, shapes) and identical(heap.automata, automata)
+  claim result.kept.bytes == words.size * word.bytes
+  claim result.kept.bytes + result.freed.bytes == old words.size * word.bytes
+  claim if heap.is_valid() { are_new_words(heap, words) and are_new_roots(heap, roots) }
+  claim if heap.is_valid() { is_report_on(result, heap) }
 
   survivors = trace_paths(edit words, roots, shapes, automata, heap)
 
@@ -41,7 +45,13 @@ pub fn collect(
 
   kept_count = survivors.count()
   size_before = words.size
+  prove every at, bits in words {
+    if heap.is_valid() and survives(heap, at) { is_new_word(heap, at, bits) }
+  }
+
   survivors.slide(edit words)
+  proof if heap.is_valid() { survivors_add_up(survivors, heap) }
+
   Report {
     kept: Amount.of_words(kept_count, words.size),
     freed: Amount.of_words(object_count - kept_count, size_before - words.size),
@@ -221,9 +231,7 @@ fn measure_useless(
     and keeps_just_needed(survivors, heap)
     and lists_cuts(old cut_targets, heap, heap.size())
     and every at, bits in old words { survives(heap, at) or bits == heap.word(at) }
-  claim if was_mended {
-    is_amount_of(result, heap, object => is_useless(heap, object))
-  }
+  claim if was_mended { is_useless_amount(result, heap) }
 
   claim if was_mended { has_only_marked_useless(words, old words, heap) }
 

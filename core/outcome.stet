@@ -4,7 +4,37 @@ import ./roots { Slot }
 import ./shapes { root_field }
 import ./snapshot { Snapshot, count_below, target }
 import ./word
-import ./report { Amount }
+import ./report { Amount, Report }
+
+// The new heap is the needed objects of the old one, in order, and nothing else.
+pub spec fn is_collected(before: Snapshot, after: Snapshot) -> Bool {
+  are_new_words(before, after.words)
+    and are_new_roots(before, after.roots)
+    and are_new_owners(before, after.owners)
+    and identical(after.shapes, before.shapes)
+    and identical(after.automata, before.automata)
+}
+
+pub spec fn are_new_words(heap: Snapshot, words: [u64]) -> Bool {
+  words.size == new_position(heap, heap.size()) and every at in 0..heap.size() {
+    if survives(heap, at) {
+      words.get(new_position(heap, at)) is some(bits) and is_new_word(heap, at, bits)
+    }
+  }
+}
+
+pub spec fn are_new_roots(heap: Snapshot, roots: [Slot]) -> Bool {
+  roots.size == heap.roots.size
+    and every index, was in heap.roots { is_new_root(heap, was, roots[index]) }
+}
+
+pub spec fn are_new_owners(heap: Snapshot, owners: [Int]) -> Bool {
+  owners.size == new_position(heap, heap.size()) and every at in 0..heap.size() {
+    if survives(heap, at) {
+      owners.get(new_position(heap, at)) == new_position(heap, heap.owner(at))
+    }
+  }
+}
 
 // Whether the word at this position is kept.
 pub spec fn survives(heap: Snapshot, at: Int) -> Bool {
@@ -68,8 +98,23 @@ pub spec fn is_useless(heap: Snapshot, object: Int) -> Bool {
   heap.is_object(object) and is_reachable(heap, object) and not is_needed(heap, object)
 }
 
-// The amount is that of the objects that pass a test, with all of their words.
-pub spec fn is_amount_of(amount: Amount, heap: Snapshot, test: fn(Int) -> Bool) -> Bool {
-  amount.objects == count_below(heap.size(), at => heap.is_object(at) and test(at))
-    and amount.bytes == 8 * count_below(heap.size(), at => test(heap.owner(at)))
+pub spec fn is_report_on(done: Report, heap: Snapshot) -> Bool {
+  done.kept.objects == needed_before(heap, heap.size())
+    and done.kept.bytes == 8 * new_position(heap, heap.size())
+    and done.kept.objects + done.freed.objects == heap.objects_before(heap.size())
+    and done.kept.bytes + done.freed.bytes == 8 * heap.size()
+    and is_useless_amount(done.extra, heap)
+    and done.poisoned_links
+      == heap.roots.count(root => is_cut_root(root)) + cuts_before(heap, heap.size())
+}
+
+pub spec fn needed_before(heap: Snapshot, end: Int) -> Int {
+  count_below(end, at => heap.is_object(at) and is_needed(heap, at))
+}
+
+pub spec fn is_useless_amount(amount: Amount, heap: Snapshot) -> Bool {
+  opaque
+
+  amount.objects == count_below(heap.size(), at => is_useless(heap, at))
+    and amount.bytes == 8 * count_below(heap.size(), at => is_useless(heap, heap.owner(at)))
 }

@@ -63,3 +63,24 @@ proof fn garbage_needs_no_mending(
 
   prove every at in start..=end { cuts_before(heap, at) == cuts_before(heap, start) }
 }
+
+proof fn survivors_add_up(survivors: Survivors, heap: Snapshot) {
+  require keeps_just_needed(survivors, heap)
+
+  spec size = heap.size()
+  claim every at in 0..=size { survivors.rank(at) == new_position(heap, at) } by {
+    rank_is_new_position(survivors, heap, at)
+  }
+
+  claim every at in 0..size { survivors.is_kept(at) == survives(heap, at) }
+  claim survivors.rank(survivors.capacity()) == survivors.rank(size)
+  claim survivors.starts_before(survivors.capacity()) == needed_before(heap, size)
+
+  kept_words_survive(survivors, heap)
+  prove every at in size..=survivors.capacity() { survivors.rank(at) == survivors.rank(size) }
+  prove every at in size..=survivors.capacity() {
+    survivors.starts_before(at) == survivors.starts_before(size)
+  }
+
+  prove every end in 0..=size { survivors.starts_before(end) == needed_before(heap, end) }
+}
