@@ -3,7 +3,7 @@
 
 pub module
 
-import ./core/automata { Automata }
+import ./core/automata { Automata, permits }
 import ./core/collector
 import ./core/errors
 import ./core/moving
@@ -13,7 +13,7 @@ import ./core/roots { Roots }
 import ./core/shapes { Shapes }
 import ./core/snapshot { Snapshot, grows_valid, stays_valid }
 import ./core/well_formed
-import ./core/word { Address }
+import ./core/word { Address, max_states }
 
 pub type Amount = report.Amount
 pub type Automaton = automata.Automaton
@@ -50,6 +50,11 @@ pub type Heap {
   // Only a collection makes links stale, and nothing makes them fresh again.
   claim every method except [collect] { @collections == old @collections }
   claim every pub method { @owns_all_of(old self) }
+  // A shape or an automaton never changes its meaning.
+  claim every method {
+    (old @shapes.layouts).is_prefix_of(@shapes.layouts)
+      and (old @automata.machines).is_prefix_of(@automata.machines)
+  }
 
 pub fn Heap.new() -> Heap {
   claim result.is_valid()
@@ -89,6 +94,13 @@ pub fn Heap.add_array(edit self, name: Str) -> Shape {
 // Declares a state machine for roots to use. Its states can be numbered from 0 to 31. Low numbers
 // are faster, since more automata then fit in one trace. It lasts as long as the heap does.
 pub fn Heap.add_automaton(edit self, transitions: [Transition]) -> Automaton fails Error {
+  claim if succeeds {
+    every from: Int, field: Int, to: Int {
+      @automata.allows(result.machine_id(), from, field, to)
+        == permits(transitions, @shapes, from, field, to)
+    }
+  }
+
   claim if succeeds {
     every start: State { @owns_paths(result.paths(start)) }
   }
@@ -210,6 +222,11 @@ pub fn Link.is_poisoned(self) -> Bool { word.is_poison(@bits) }
 
 // Holds a value across collections, along with whatever `paths` can reach from it.
 pub fn Heap.add_root(edit self, value: Value, paths: Paths) -> Root fails Error {
+  claim if succeeds {
+    @changes_only(result, old self) and @paths_of(result) == paths
+  }
+
+  claim if succeeds and (old self).owns_value(value) { identical(@get_root(result), value) }
   claim if (old self).is_valid() and (old self).owns_value(value) and (old self).owns_paths(paths) {
     @is_valid()
   } by {
@@ -224,6 +241,11 @@ pub fn Heap.add_root(edit self, value: Value, paths: Paths) -> Root fails Error 
 }
 
 pub fn Heap.remove_root(edit self, root: Root) fails Error {
+  claim @changes_only(root, old self)
+  claim if succeeds {
+    @get_root(root) fails :removed_root and @roots.slots[root.slot_index()].bits == word.nil
+  }
+
   claim if (old self).is_valid() { @is_valid() } by {
     stays_valid((old self).snapshot(), @snapshot())
   }
@@ -251,6 +273,9 @@ pub fn Heap.follow_root(self, root: Root) -> Link? fails Error {
 
 // Gives a root another value. Its paths stay as they are.
 pub fn Heap.set_root(edit self, root: Root, value: Value) fails Error {
+  claim @changes_only(root, old self)
+  claim if succeeds { @paths_of(root) == (old self).paths_of(root) }
+  claim if succeeds and (old self).owns_value(value) { identical(@get_root(root), value) }
   claim if (old self).is_valid() and (old self).owns_value(value) { @is_valid() } by {
     stays_valid((old self).snapshot(), @snapshot())
   }
@@ -271,6 +296,11 @@ pub fn Heap.paths_of(self, root: Root) -> Paths fails Error {
 
 // Says what may be followed from a root from now on. Wider paths don't bring back what was freed.
 pub fn Heap.set_paths(edit self, root: Root, paths: Paths) fails Error {
+  claim @changes_only(root, old self)
+  claim if succeeds {
+    @paths_of(root) == paths and identical(@get_root(root), (old self).get_root(root))
+  }
+
   claim if (old self).is_valid() and (old self).owns_paths(paths) { @is_valid() } by {
     stays_valid((old self).snapshot(), @snapshot())
   }
@@ -283,6 +313,28 @@ pub fn Heap.set_paths(edit self, root: Root, paths: Paths) fails Error {
 
 // Replaces a root's object by one of its fields, and steps the root's automaton along that field.
 pub fn Heap.advance(edit self, root: Root, index: Int) fails Error {
+  claim @changes_only(root, old self)
+  claim if succeeds {
+    (old self).follow_root(root) is some(object)
+      and identical(@get_root(root), (old self).get(object, index))
+  }
+
+  // It succeeds just if the automaton has a transition on that field, and takes all that it has.
+  claim if (old self).follow_root(root) returns some(object)
+      and (old self).get(object, index) succeeds {
+    was = (old self).paths_of(root)
+    layout = (old self).snapshot().layout(snapshot.target(object.bits))
+    field = layout.first_field + if layout.is_array { 0 } else { index }
+    every to in 0..max_states {
+      @automata.may_lead(was, field, to) == (succeeds and @paths_of(root).is_in(to))
+    }
+  }
+
+  claim if succeeds {
+    not @paths_of(root).is_empty()
+      and @paths_of(root).machine_id() == (old self).paths_of(root).machine_id()
+  }
+
   claim if (old self).is_valid() { @is_valid() } by {
     stays_valid((old self).snapshot(), @snapshot())
   }
@@ -374,6 +426,12 @@ pub spec fn Heap.owns_all_of(self, earlier: Heap) -> Bool {
     and every paths: Paths {
       if earlier.owns_paths(paths) { @owns_paths(paths) }
     }
+}
+
+spec fn Heap.changes_only(self, root: Root, earlier: Heap) -> Bool {
+  identical(self, Heap { ..earlier, roots: @roots }) and every index, slot in earlier.roots.slots {
+    index == root.slot_index() or @roots.slots.get(index) == slot
+  }
 }
 
 fn Heap.is_well_formed(self) -> Bool {

@@ -33,7 +33,7 @@ pub fn Transition.new(from: Int, label: Label, to: Int) -> Transition {
 }
 
 // Use an Automaton and its Paths only with the heap that they came from.
-pub type Automaton { internal id: Size, pub readonly state_count: StateCount }
+pub type Automaton { id: Size, pub readonly state_count: StateCount }
 
 pub type State = Int where 0 <= it < max_states
 pub type StateCount = Int where 1 <= it <= max_states
@@ -42,6 +42,14 @@ pub type StateCount = Int where 1 <= it <= max_states
 pub type Paths { internal automaton: Size, internal states: States }
 
 pub Paths is Equal
+
+pub spec fn Automaton.machine_id(self) -> Int { @id }
+
+pub spec fn Paths.machine_id(self) -> Int { @automaton }
+
+pub spec fn Paths.is_in(self, state: Int) -> Bool { has_state(@states, state) }
+
+pub spec fn Paths.is_empty(self) -> Bool { @states == 0 }
 
 // The paths that begin in one state. One automaton can serve many roots, with a state for each.
 pub fn Automaton.paths(self, start: State = 0) -> Paths {
@@ -119,6 +127,13 @@ pub spec fn Automata.allows(self, automaton: Int, from: Int, field: Int, to: Int
   }
 
   @machines.get(automaton) is some(machine) and leads(machine.edges, from, field, to)
+}
+
+// Whether following a field can take these paths' automaton to the state `to`.
+pub spec fn Automata.may_lead(self, paths: Paths, field: Int, to: Int) -> Bool {
+  any from in 0..max_states {
+    paths.is_in(from) and @allows(paths.automaton, from, field, to)
+  }
 }
 
 pub spec fn Automata.state_count(self, automaton: Int) -> Int {
@@ -232,9 +247,7 @@ pub fn Automata.after(self, paths: Paths, field: FieldId) -> Paths? {
   }
 
   claim every to in 0..max_states {
-    (result is some(rest) and has_state(rest.states, to)) == any from in 0..max_states {
-      has_state(paths.states, from) and @allows(paths.automaton, from, field, to)
-    }
+    (result is some(rest) and has_state(rest.states, to)) == @may_lead(paths, field, to)
   }
 
   edges = @machines[paths.automaton].edges

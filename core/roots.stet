@@ -8,6 +8,8 @@ pub type Root { index: Size, generation: Int }
 
 pub Root is Equal
 
+pub spec fn Root.slot_index(self) -> Int { @index }
+
 // The generation counts the roots that have been removed from this slot. A vacant slot holds nil,
 // so the collector needn't tell it from a root.
 pub data Slot { bits: u64, paths: Paths, generation: Int }
