@@ -3,6 +3,8 @@
 
 pub module
 
+part laws
+
 import ./core/automata { Automata, permits }
 import ./core/collector
 import ./core/errors
@@ -12,6 +14,7 @@ import ./core/report
 import ./core/roots { Roots }
 import ./core/shapes { Shapes }
 import ./core/snapshot { Snapshot, grows_valid, stays_valid }
+import ./core/walking
 import ./core/well_formed
 import ./core/word { Address, max_states }
 

@@ -19,3 +19,21 @@ test "a link into the middle of an object isn't well formed" {
   _ = heap.roots.add(word.link(1), Paths.nothing())
   expect not heap.is_well_formed()
 }
+
+test "the laws hold of a ring that a collection moves" (a: List<Bool>, b: List<Bool>) {
+  var heap = Heap()
+  pair = heap.add_record("Pair", ["left", "right"])
+  useless = heap.allocate(pair, [:nil, :nil])
+  last = heap.allocate(pair, [:link(useless), :nil])
+  first = heap.allocate(pair, [:number(1), :link(last)])
+  heap.set(last, 1, :link(first))
+  root =
+    heap.add_root(:link(first), heap.add_automaton([Transition(0, :field(pair, 1), 0)]).paths())
+
+  (path, other) = (a.map(is_right => Int(is_right)), b.map(is_right => Int(is_right)))
+  expect does_path_read_the_same(heap, root, path)
+  expect does_sharing_stay_the_same(heap, (root, path), (root, other))
+
+  // They would also hold if no path was ever read.
+  expect read_in_both(heap, heap, root, [1, 1, 1]) is not none
+}

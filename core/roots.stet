@@ -15,7 +15,10 @@ pub spec fn Root.slot_index(self) -> Int { @index }
 pub data Slot { bits: u64, paths: Paths, generation: Int }
 
 // Whether the program may still use an object through this root.
-pub fn Slot.is_followed(self) -> Bool { word.is_link(@bits) and @paths.states != 0 }
+pub fn Slot.is_followed(self) -> Bool { word.is_link(@bits) and @has_paths() }
+
+// False if the root has `Paths.nothing()`, which doesn't even permit the empty path.
+pub fn Slot.has_paths(self) -> Bool { @paths.states != 0 }
 
 pub type Roots { pub slots: List<Slot>, vacant: List<Size> }
 
