@@ -45,6 +45,32 @@ fn does_sharing_stay_the_same(heap: Heap, a: (Root, [Int]), b: (Root, [Int])) ->
   heap.is_same(a_was, b_was) == collected.is_same(a_now, b_now)
 }
 
+// Following a link that no path took fails, with the name of the field where it was cut.
+pub proof fn cut_link_gives_a_clear_error(
+  heap: Heap,
+  collected: Heap,
+  object: Link,
+  moved: Link,
+  index: Size,
+) {
+  spec before = heap.snapshot()
+  spec address = snapshot.target(object.bits)
+  spec at = before.start(address) + index
+
+  require heap.is_valid(), is_collected(before, collected.snapshot())
+  require are_same(heap, collected, :link(object), :link(moved)), not object.is_poisoned()
+  require at < before.end(address), before.holds_link(at), not reach.is_followed(before, at)
+
+  claim collected.follow(moved, index) fails :poisoned(cut_at)
+    and heap.shapes.field_names.get(before.field_id(at)) == cut_at
+
+  after = collected.snapshot()
+  snapshot.object_is_whole(before, address)
+  moving.object_moves_whole(before, after, address)
+  prove outcome.new_position(before, at) == after.start(snapshot.target(moved.bits)) + index
+  prove outcome.is_poison_from(after.word(outcome.new_position(before, at)), before.field_id(at))
+}
+
 // Reads a path of field indexes in both heaps. It returns none if `advance` refuses the path in the
 // first, and fails if the second can't be read.
 fn read_in_both(heap: Heap, collected: Heap, root: Root, path: [Int]) -> (Value, Value)? {

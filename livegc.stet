@@ -10,6 +10,7 @@ import ./core/collector
 import ./core/errors
 import ./core/moving
 import ./core/outcome { is_collected, is_report_on }
+import ./core/reach
 import ./core/report
 import ./core/roots { Roots }
 import ./core/shapes { Shapes }
@@ -366,6 +367,13 @@ pub fn Heap.collect(edit self) -> ignorable Report {
   claim if (old self).is_valid() { is_collected((old self).snapshot(), @snapshot()) }
   claim if (old self).is_valid() { is_report_on(result, (old self).snapshot()) }
   claim if (old self).is_valid() { @is_valid() }
+
+  // Nothing survives that plain tracing would free.
+  claim if (old self).is_valid() {
+    outcome.keeps_only_reachable((old self).snapshot(), @snapshot())
+  } by {
+    moving.survivors_were_reachable((old self).snapshot(), @snapshot())
+  }
 
   tested claim if (old self).is_well_formed() {
     @is_well_formed() and result.extra.bytes <= result.freed.bytes

@@ -170,3 +170,22 @@ pub proof fn collected_heap_is_valid(before: Snapshot, after: Snapshot) {
 
   counts_moved_objects(before, after, before.size())
 }
+
+pub proof fn survivors_were_reachable(before: Snapshot, after: Snapshot) {
+  require before.is_valid(), is_collected(before, after)
+  claim outcome.keeps_only_reachable(before, after)
+
+  kept = kept_positions(before, before.size())
+  prove every to in 0..after.size() {
+    if after.is_object(to) {
+      any object in 0..before.size() {
+        new_position(before, object) == to
+          and is_needed(before, object)
+          and reach.is_reachable(before, object)
+      }
+    }
+  } by {
+    word_moves_with_its_object(before, after, kept[to])
+    reach.needed_is_reachable(before, kept[to])
+  }
+}

@@ -118,3 +118,16 @@ pub spec fn is_useless_amount(amount: Amount, heap: Snapshot) -> Bool {
   amount.objects == count_below(heap.size(), at => is_useless(heap, at))
     and amount.bytes == 8 * count_below(heap.size(), at => is_useless(heap, heap.owner(at)))
 }
+
+// Each object in the new heap was one that both a permitted path and plain tracing reached.
+pub spec fn keeps_only_reachable(before: Snapshot, after: Snapshot) -> Bool {
+  every to in 0..after.size() {
+    if after.is_object(to) {
+      any object in 0..before.size() {
+        new_position(before, object) == to
+          and is_needed(before, object)
+          and is_reachable(before, object)
+      }
+    }
+  }
+}
