@@ -78,6 +78,13 @@ pub fn Paths.object_only() -> Paths { Paths { automaton: empty_automaton, states
 // For a root that's never used again. Even its own link is poisoned.
 pub fn Paths.nothing() -> Paths { Paths { automaton: plain_automaton, states: 0 } }
 
+pub proof fn ready_made_paths_do_as_they_say(all: Automata, field: FieldId, to: State) {
+  claim all.may_lead(Paths.everything(), field, to) == Paths.everything().is_in(to)
+  claim not all.may_lead(Paths.object_only(), field, to)
+  claim not Paths.everything().is_empty() and not Paths.object_only().is_empty()
+  claim Paths.nothing().is_empty()
+}
+
 pub fn only(state: State) -> States {
   claim every other: Int { has_state(result, other) == (other == state) }
 

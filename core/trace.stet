@@ -128,6 +128,9 @@ fn Tracer.add_roots(edit self, machine: Machine, group: [Slot], words: ProofOnly
       if was_ready { @has_started(words, earlier, shift) }
     }
 
+    // The root's states are among its machine's, so the shift can't overflow.
+    proof if was_ready { shift_loses_no_state(root.paths.states, shift) }
+
     states = root.paths.states << shift
     prove every bit in 0..max_states {
       has_state(states, bit) == has_state(root.paths.states, bit - shift)

@@ -150,6 +150,27 @@ test "a poisoned link can be copied, and still says where it was cut" {
   expect heap.advance(holder, 0) fails :poisoned("Cons.head")
 }
 
+test "an array's poisoned item says which kind of array it was cut in" {
+  var heap = Heap()
+  lists = Lists(edit heap)
+  array = heap.allocate_filled(heap.add_array("Vector"), 3, lists.make(edit heap, 1))
+  root = heap.add_root(:link(array), Paths.object_only())
+
+  expect heap.collect().poisoned_links == 3
+  expect heap.follow(cell_at(heap, root, 0), each(0..3)) fails :poisoned("an item of Vector")
+}
+
+test "a transition on anything covers a shape that's added after it" {
+  var heap = Heap()
+  one_step = heap.add_automaton([Transition(0, :anything, 1)])
+  lists = Lists(edit heap)
+  root = heap.add_root(lists.make(edit heap, 3), one_step.paths())
+  heap.collect()
+
+  expect heap.used_bytes() == 2 * cell_bytes + box_bytes
+  expect item_at(heap, root, 0) == 0
+}
+
 test "releasing memory leaves links valid" {
   var heap = Heap()
   lists = Lists(edit heap)

@@ -49,6 +49,15 @@ spec fn with_lanes(lanes: [Lane], automaton: Int, count: Int) -> List<Lane> {
   lanes + range_list(0, count).map(_ => Lane { automaton, shift: lanes.size })
 }
 
+proof fn shift_loses_no_state(states: States, shift: Int) {
+  require 0 <= shift < max_states
+  require every state in 0..32 {
+    if has_state(states, state) { state + shift < max_states }
+  }
+
+  claim (states <<% shift) >> shift == states
+}
+
 proof fn new_lanes_are_ready(before: Tracer, after: Tracer, words: [u64], automaton: Size) {
   spec heap = before.heap
   spec machine = heap.automata.machines[automaton]
