@@ -1,3 +1,5 @@
+import ./tests/against_model { Twins }
+
 test "the public calls keep a heap well formed" {
   var heap = Heap()
   pair = heap.add_record("Pair", ["left", "right"])
@@ -11,6 +13,17 @@ test "the public calls keep a heap well formed" {
 
   heap.collect()
   expect heap.is_well_formed()
+}
+
+// `collect` has a tested claim that says this, but a long generated run switches its claims off.
+test "random programs keep a heap well formed" (seed: Int, rounds: [u8; 3]) {
+  var twins = Twins(seed)
+  for steps in rounds {
+    twins.run(steps / 2)
+    expect twins.heap.is_well_formed()
+    twins.collect()
+    expect twins.heap.is_well_formed()
+  }
 }
 
 test "a link into the middle of an object isn't well formed" {

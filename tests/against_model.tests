@@ -8,9 +8,9 @@ import ./model { Cell, Model, Object, Rule, Variable, next_states }
 const array_kind = 3
 const empty_kind = 4
 
-type Twins {
+pub type Twins {
   rng: Rng,
-  heap: Heap,
+  pub heap: Heap,
   shapes: List<Shape>,
   model: Model = Model {},
   // These line up with the model's objects and variables.
@@ -22,7 +22,7 @@ type Twins {
   stale_links: List<Link> = [],
 }
 
-fn Twins.new(seed: Int) -> Twins {
+pub fn Twins.new(seed: Int) -> Twins {
   var heap = Heap()
   shapes: List<Shape> = [
     heap.add_record("Leaf", ["id"]),
@@ -176,7 +176,7 @@ fn amount(model: Model, ids: Set<Int>) -> Amount {
   Amount { objects: objects.size, bytes: 8 * words }
 }
 
-fn Twins.collect(edit self) {
+pub fn Twins.collect(edit self) {
   before = copy @model
   poisoned = @model.collect()
   kept = Set.of(@model.objects.keys())
@@ -230,7 +230,7 @@ fn Twins.compare_graphs(edit self) {
   }
 }
 
-fn Twins.run(edit self, steps: Int) {
+pub fn Twins.run(edit self, steps: Int) {
   for _ in 0..steps {
     match @rng.below(10) {
       0..=4 => @allocate()
