@@ -88,7 +88,6 @@ fn read_in_both(heap: Heap, collected: Heap, root: Root, path: [Int]) -> (Value,
   proof walking.walk_starts(before, start)
 
   for index in path {
-    invariant identical(guide, Heap { ..heap, roots: guide.roots })
     invariant if is_pair {
       is_guided_to(heap, guide, root, was) and are_same(heap, collected, was, now)
     }

@@ -43,6 +43,7 @@ pub type Link { bits: u64, collections: Int }
 
 pub type Heap {
   words: List<u64>,
+  // For each word, the address of its object. It takes no memory.
   owners: ProofOnly<List<Int>>,
   shapes: Shapes,
   automata: Automata,

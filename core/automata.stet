@@ -179,7 +179,6 @@ pub fn Automata.add(edit self, transitions: [Transition], known: Shapes) -> Auto
 
   var edges = List<Edge>(), state_count: StateCount = 1
   for done, transition in transitions {
-    invariant every edge in edges { edge.from < state_count and edge.to < state_count }
     invariant every from: Int, field: Int, to: Int {
       leads(edges, from, field, to) == permits(transitions[..done], known, from, field, to)
     }
@@ -207,15 +206,7 @@ fn add_edges(edit edges: List<Edge>, from: State, fields: [FieldId?], to: State)
         or (start == from and end == to and covers(fields, field)))
   }
 
-  for done, each in fields {
-    invariant every start: Int, field: Int, end: Int {
-      leads(edges, start, field, end)
-        == (leads(old edges, start, field, end)
-          or (start == from and end == to and covers(fields[..done], field)))
-    }
-
-    edges.push(Edge { from, field: each, to })
-  }
+  for each in fields { edges.push(Edge { from, field: each, to }) }
 }
 
 spec fn covers(fields: [FieldId?], field: Int) -> Bool {

@@ -71,18 +71,7 @@ pub fn Batch.add(edit self, machine: Machine) -> State {
 
   shift = @states_used
   @states_used += machine.state_count
-  for done, edge in machine.edges {
-    invariant @field_count() == (old self).field_count()
-    invariant every field in 0..@field_count() {
-      every from: Int, to: Int {
-        @leads(from, field, to)
-          == ((old self).leads(from, field, to)
-            or leads(machine.edges[..done], from - shift, field, to - shift))
-      }
-    }
-
-    @add_edge(shift + edge.from, edge.field, shift + edge.to)
-  }
+  for edge in machine.edges { @add_edge(shift + edge.from, edge.field, shift + edge.to) }
 
   shift
 }
@@ -126,11 +115,7 @@ pub fn Batch.clear(edit self) {
   claim @states_used == 0 and @field_count() == (old self).field_count()
   claim every from: Int, field: Int, to: Int { not @leads(from, field, to) }
 
-  for done, field in @fields_with_rows {
-    invariant every other, row in @row_of_field { row == 0 or @fields_with_rows[done..].has(other) }
-
-    @row_of_field[field] = 0
-  }
+  for field in @fields_with_rows { @row_of_field[field] = 0 }
 
   @fields_with_rows.clear()
   @rows.truncate(1)

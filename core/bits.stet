@@ -10,9 +10,7 @@ pub spec fn ones_below(word: u64, end: Int) -> Int {
 proof fn counts_one_more(word: u64, bit: Int) {
   require 0 <= bit < 63
   claim (word & ((u64(1) <<% (bit + 1)) -% 1)).count_ones()
-      == (word & ((u64(1) <<% bit) -% 1)).count_ones() + Int(has_bit(word, bit)) by {
-    cases bit
-  }
+    == (word & ((u64(1) <<% bit) -% 1)).count_ones() + Int(has_bit(word, bit))
 }
 
 pub proof fn counts_masked_ones(word: u64, end: Int) {
@@ -25,13 +23,7 @@ pub proof fn counts_masked_ones(word: u64, end: Int) {
   }
 }
 
-pub proof fn counts_all_ones(word: u64) {
-  claim word.count_ones() == ones_below(word, 64)
-
-  counts_masked_ones(word, 63)
-  prove word.count_ones()
-    == (word & ((u64(1) <<% 63) -% 1)).count_ones() + Int(has_bit(word, 63)) by bits
-}
+pub proof fn counts_all_ones(word: u64) { claim word.count_ones() == ones_below(word, 64) }
 
 // One pass of a loop that visits a word's bits from the lowest.
 pub proof fn lowest_bit(word: u64) {

@@ -2,14 +2,15 @@
 part proofs/mending, proofs/measuring
 
 import ./automata { Automata }
-import ./marks { is_traced, is_traced_word, keeps_just_needed }
+import ./marks { is_garbage_untouched, is_traced, is_traced_word, keeps_just_needed }
 import ./outcome {
-  are_new_roots, are_new_words, is_report_on, cuts_before, is_useless_amount, is_useless, is_cut,
-  is_cut_root, is_moved_link, is_new_root, is_new_word, needed_before, new_position, survives,
+  are_new_roots, are_new_words, cut_root_count, cuts_before, is_cut, is_cut_root, is_moved_link,
+  is_new_root, is_new_word, is_report_on, is_useless, is_useless_amount, needed_before,
+  new_position, survives,
 }
 import ./reach {
-  followed_link_joins_needed_objects, is_followed, is_needed, reachable_only, root_is_needed,
-  is_reachable, needed_is_reachable, root_is_reachable, target_is_reachable,
+  followed_link_joins_needed_objects, is_followed, is_needed, is_reachable, needed_is_reachable,
+  reachable_only, root_is_needed, root_is_reachable, target_is_reachable,
 }
 import ./report { Amount, Report }
 import ./roots { Slot }
@@ -230,7 +231,7 @@ fn measure_useless(
   spec was_mended = heap.is_valid()
     and keeps_just_needed(survivors, heap)
     and lists_cuts(old cut_targets, heap, heap.size())
-    and every at, bits in old words { survives(heap, at) or bits == heap.word(at) }
+    and is_garbage_untouched(old words, heap)
   claim if was_mended { is_useless_amount(result, heap) }
 
   claim if was_mended { has_only_marked_useless(words, old words, heap) }
@@ -292,13 +293,7 @@ inline fn add_targets(edit pending: Worklist<Address>, words: [u64], fields: Ext
       == ((old pending).has(object) or has_link_to(object, words, fields.start, fields.end))
   }
 
-  for done, bits in words[fields.start..fields.end] {
-    invariant every object: Address {
-      pending.has(object)
-        == ((old pending).has(object)
-          or has_link_to(object, words, fields.start, fields.start + done))
-    }
-
+  for bits in words[fields.start..fields.end] {
     if word.is_link(bits) { pending.push(word.address(bits)) }
   }
 }

@@ -11,6 +11,10 @@ pub spec fn is_traced(words: [u64], survivors: Survivors, heap: Snapshot) -> Boo
     and every at in 0..heap.size() { is_traced_word(words[at], heap, at) }
 }
 
+pub spec fn is_garbage_untouched(words: [u64], heap: Snapshot) -> Bool {
+  every at, bits in words { is_needed(heap, heap.owner(at)) or bits == heap.word(at) }
+}
+
 pub spec fn is_traced_word(bits: u64, heap: Snapshot, at: Int) -> Bool {
   is_marked_word(bits, heap, at) and (not is_followed(heap, at) or word.is_taken(bits))
 }

@@ -3,7 +3,7 @@ import ./outcome {
   are_new_owners, is_collected, is_new_word, needed_before, new_position, survives,
 }
 import ./reach { followed_link_joins_needed_objects, is_followed, is_needed, root_is_needed }
-import ./snapshot { Snapshot, object_is_whole, word_has_owner }
+import ./snapshot { Snapshot, object_is_whole }
 
 // The positions before `end` whose words are kept.
 spec fn kept_positions(heap: Snapshot, end: Int) -> List<Int> {
@@ -45,19 +45,13 @@ proof fn position_is_inside(heap: Snapshot, at: Int) {
   decreases at
   claim new_position(heap, at) <= heap.size()
 
-  if at > heap.size() {
-    position_is_inside(heap, at - 1)
-    next_position(heap, at - 1)
-  }
+  if at > heap.size() { position_is_inside(heap, at - 1) }
 }
 
 // No two survivors end up in the same place.
 pub proof fn positions_differ(heap: Snapshot, a: Int, b: Int) {
   require survives(heap, a), survives(heap, b)
   claim (new_position(heap, a) == new_position(heap, b)) == (a == b)
-
-  kept = kept_positions(heap, heap.size())
-  prove kept.get(new_position(heap, a)) == a and kept.get(new_position(heap, b)) == b
 }
 
 proof fn run_stays_together(heap: Snapshot, start: Int, end: Int) {
@@ -65,10 +59,7 @@ proof fn run_stays_together(heap: Snapshot, start: Int, end: Int) {
   decreases end - start
   claim new_position(heap, end) == new_position(heap, start) + end - start
 
-  if start < end {
-    run_stays_together(heap, start, end - 1)
-    next_position(heap, end - 1)
-  }
+  if start < end { run_stays_together(heap, start, end - 1) }
 }
 
 pub proof fn object_moves_whole(before: Snapshot, after: Snapshot, object: Int) {
@@ -90,7 +81,6 @@ pub proof fn object_moves_whole(before: Snapshot, after: Snapshot, object: Int) 
     run_stays_together(before, object, at)
   }
 
-  prove after.word(to) == before.word(object)
   prove if before.layout(object).is_array {
     new_position(before, object + 1) == to + 1 and after.word(to + 1) == before.word(object + 1)
   }
@@ -98,8 +88,6 @@ pub proof fn object_moves_whole(before: Snapshot, after: Snapshot, object: Int) 
   prove every at in to..to + before.end(object) - object {
     new_position(before, object + at - to) == at and after.owner(at) == to
   }
-
-  prove new_position(before, before.end(object) - 1) < after.size()
 }
 
 pub proof fn word_moves_with_its_object(before: Snapshot, after: Snapshot, at: Int) {
@@ -113,7 +101,6 @@ pub proof fn word_moves_with_its_object(before: Snapshot, after: Snapshot, at: I
   claim after.is_object(to) == before.is_object(at) and after.is_field(to) == before.is_field(at)
   claim after.field_id(to) == before.field_id(at)
 
-  word_has_owner(before, at)
   object_moves_whole(before, after, before.owner(at))
 }
 
@@ -121,7 +108,6 @@ proof fn moved_field_is_valid(before: Snapshot, after: Snapshot, at: Int) {
   require before.is_valid(), is_collected(before, after), survives(before, at), before.is_field(at)
   claim after.is_value(after.word(new_position(before, at)))
 
-  word_has_owner(before, at)
   if is_followed(before, at) { followed_link_joins_needed_objects(before, at) }
 }
 
@@ -164,10 +150,6 @@ pub proof fn collected_heap_is_valid(before: Snapshot, after: Snapshot) {
     root_is_needed(before, root)
   }
 
-  prove every index, root in after.roots {
-    root.paths == before.roots[index].paths and after.is_value(root.bits)
-  }
-
   counts_moved_objects(before, after, before.size())
 }
 
@@ -185,7 +167,6 @@ pub proof fn survivors_were_reachable(before: Snapshot, after: Snapshot) {
       }
     }
   } by {
-    word_moves_with_its_object(before, after, kept[to])
     reach.needed_is_reachable(before, kept[to])
   }
 }

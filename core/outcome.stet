@@ -89,6 +89,8 @@ pub spec fn is_cut(heap: Snapshot, at: Int) -> Bool {
 
 pub spec fn is_cut_root(root: Slot) -> Bool { word.is_link(root.bits) and root.paths.states == 0 }
 
+pub spec fn cut_root_count(heap: Snapshot) -> Int { heap.roots.count(root => is_cut_root(root)) }
+
 pub spec fn cuts_before(heap: Snapshot, end: Int) -> Int {
   count_below(end, at => is_cut(heap, at))
 }
@@ -104,8 +106,7 @@ pub spec fn is_report_on(done: Report, heap: Snapshot) -> Bool {
     and done.kept.objects + done.freed.objects == heap.objects_before(heap.size())
     and done.kept.bytes + done.freed.bytes == 8 * heap.size()
     and is_useless_amount(done.extra, heap)
-    and done.poisoned_links
-      == heap.roots.count(root => is_cut_root(root)) + cuts_before(heap, heap.size())
+    and done.poisoned_links == cut_root_count(heap) + cuts_before(heap, heap.size())
 }
 
 pub spec fn needed_before(heap: Snapshot, end: Int) -> Int {

@@ -64,8 +64,6 @@ pub spec fn is_followed(heap: Snapshot, at: Int) -> Bool {
 pub proof fn reaches_start(heap: Snapshot, root: Slot, object: Int, state: Int) {
   require starts_at(root, object, state)
   claim reaches(heap, root, object, state)
-
-  by_route(heap, root, Route { hops: [] }, object, state)
 }
 
 pub proof fn reaches_next(heap: Snapshot, root: Slot, from: Int, at: Int, to: Int) {
@@ -126,10 +124,6 @@ proof fn route_stays_in(
 
   if hops.last() is some(hop) {
     route_stays_in(heap, root, hops[..hops.size - 1], heap.owner(hop.at), hop.from, is_in)
-    prove is_in(heap.owner(hop.at), hop.from)
-    prove may_step(heap, root, hop.from, hop.at, state)
-    prove 0 <= hop.at < heap.size() and 0 <= hop.from < 32 and 0 <= state < 32
-    prove is_in(target(heap.word(hop.at)), state)
   }
 }
 
@@ -159,8 +153,6 @@ pub proof fn plain_tracing_follows_everything(heap: Snapshot, root: Slot) {
 pub proof fn root_is_reachable(heap: Snapshot, root: Slot) {
   require heap.roots.has(root), word.is_link(root.bits)
   claim is_reachable(heap, target(root.bits))
-
-  reaches_start(heap, unrestricted(root), target(root.bits), 0)
 }
 
 pub proof fn target_is_reachable(heap: Snapshot, at: Int) {
@@ -172,7 +164,6 @@ pub proof fn target_is_reachable(heap: Snapshot, at: Int) {
       reaches(heap, unrestricted(root), target(heap.word(at)), 0)
     }
   } by {
-    plain_tracing_follows_everything(heap, root)
     reaches_next(heap, unrestricted(root), 0, at, 0)
   }
 }
@@ -196,7 +187,6 @@ pub proof fn reachable_only(heap: Snapshot, is_in: fn(Int) -> Bool) {
       if reaches(heap, unrestricted(root), object, 0) { is_in(object) }
     }
   } by {
-    plain_tracing_follows_everything(heap, root)
     reaches_only(heap, unrestricted(root), (found, _) => is_in(found))
   }
 }
@@ -204,8 +194,6 @@ pub proof fn reachable_only(heap: Snapshot, is_in: fn(Int) -> Bool) {
 pub proof fn root_is_needed(heap: Snapshot, root: Slot) {
   require heap.roots.has(root), word.is_link(root.bits), root.paths.states != 0
   claim is_needed(heap, target(root.bits))
-
-  reaches_start(heap, root, target(root.bits), root.paths.states.trailing_zeros())
 }
 
 pub proof fn followed_link_joins_needed_objects(heap: Snapshot, at: Int) {

@@ -69,8 +69,6 @@ pub inline fn Survivors.keep(edit self, start: Size, end: Size) {
   var index = start / block_size, from_start = ~bits_below(start)
   @blocks[index].starts |= u64(1) << (start % block_size)
   while index < end / block_size {
-    invariant index >= start / block_size and (start > end or index <= end / block_size)
-    invariant every at: Int { @is_start(at) == ((old self).is_start(at) or at == start) }
     invariant every at: Int {
       @is_kept(at) == ((old self).is_kept(at) or start <= at < index * block_size)
     }
@@ -138,8 +136,6 @@ pub fn Survivors.count(self) -> Size {
 
   var total = 0
   for index, block in @blocks {
-    invariant total == @starts_before(index * block_size)
-
     proof counts_block(self, index)
     total += block.starts.count_ones()
   }
@@ -158,9 +154,6 @@ pub fn Survivors.finish(edit self) {
   for index, edit block in @blocks {
     invariant total == (old self).rank(index * block_size)
     invariant every i in 0..index { @blocks[i].kept_before == (old self).rank(i * block_size) }
-    invariant every i, was in old @blocks {
-      @blocks[i].bits == was.bits and @blocks[i].starts == was.starts
-    }
 
     proof counts_block(old self, index)
     block.kept_before = total
@@ -198,7 +191,6 @@ pub fn Survivors.slide(self, edit words: List<u64>) {
 
     from = index * block_size
     if block.bits == u64.max_value() {
-      prove every at in from..from + block_size { @is_kept(at) }
       prove every at in from..=from + block_size { @rank(at) == to + at - from }
       if from != to { words.copy_items(from, to, block_size) }
       to += block_size
@@ -218,10 +210,7 @@ pub fn Survivors.slide(self, edit words: List<u64>) {
       invariant if fits { @has_slid(words, old words, done) }
 
       at = from + rest.trailing_zeros()
-      proof {
-        lowest_bit(rest)
-        skips_garbage(self, done, at)
-      }
+      proof skips_garbage(self, done, at)
 
       prove @is_kept(at)
       words[to] = words[at]
@@ -285,6 +274,8 @@ proof fn counts_block(survivors: Survivors, index: Int) {
     == survivors.starts_before(first) + block.starts.count_ones()
 
   counts_part_of_block(survivors, index, block_size)
+
+  // `count_ones` agrees with counting a bit at a time, in both bitmaps.
   counts_all_ones(block.bits)
   counts_all_ones(block.starts)
 }

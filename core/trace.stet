@@ -7,7 +7,7 @@ part proofs/trace, proofs/batches
 
 import ./automata { Automata, Machine, leads }
 import ./batch { Batch }
-import ./marks { is_marked_copy, is_traced, keeps_only_needed }
+import ./marks { is_garbage_untouched, is_marked_copy, is_traced, keeps_only_needed }
 import ./reach {
   is_followed, is_needed, may_step, reaches, reaches_next, reaches_only, reaches_start,
 }
@@ -42,7 +42,9 @@ pub fn trace_paths(
 ) -> Survivors {
   proved require heap.words == words and heap.roots == roots
   proved require identical(heap.shapes, shapes) and identical(heap.automata, automata)
-  claim if heap.is_valid() { is_traced(words, result, heap) }
+  claim if heap.is_valid() {
+    is_traced(words, result, heap) and is_garbage_untouched(words, heap)
+  }
 
   var tracer = Tracer {
     batch: Batch(shapes.field_names.size),
@@ -79,7 +81,11 @@ pub fn trace_paths(
   }
 
   tracer.drain(edit words, shapes, is_last_batch: true)
-  proof if heap.is_valid() { covered_roots_need_no_more(heap, tracer.survivors, words) }
+  proof if heap.is_valid() {
+    covered_roots_need_no_more(heap, tracer.survivors, words)
+    trace_leaves_garbage_alone(tracer, words)
+  }
+
   tracer.survivors.finish()
   tracer.survivors
 }
@@ -132,9 +138,6 @@ fn Tracer.add_roots(edit self, machine: Machine, group: [Slot], words: ProofOnly
     proof if was_ready { shift_loses_no_state(root.paths.states, shift) }
 
     states = root.paths.states << shift
-    prove every bit in 0..max_states {
-      has_state(states, bit) == has_state(root.paths.states, bit - shift)
-    }
 
     prove every bit in 0..max_states {
       if was_ready and has_state(states, bit) { is_wanted(heap, @lanes, target(root.bits), bit) }
@@ -163,6 +166,7 @@ fn Tracer.drain(edit self, edit words: [u64], shapes: Shapes, is_last_batch: Boo
   claim every object: Int, bit: Int { not is_pending(@pending, object, bit) }
 
   while @visit_next(edit words, shapes, is_last_batch) {
+    // Nothing needless has been marked, and every step from a marked state is marked or pending.
     invariant if was_sound {
       @is_sound(words, shapes, is_last_batch) and @carries_on(words, old self, old words)
     }
@@ -194,7 +198,6 @@ inline fn Tracer.visit_next(
   fields = shapes.extent(words, visit.address)
   proof if was_sound {
     prove is_pending(old @pending, visit.address, new_states.trailing_zeros())
-    prove @heap.is_object(visit.address) and is_needed(@heap, visit.address)
     object_is_whole(@heap, visit.address)
     prove @heap.is_extent(visit.address, fields)
   }
@@ -203,10 +206,6 @@ inline fn Tracer.visit_next(
   if seen == 0 {
     @survivors.keep(visit.address, fields.end)
     if not is_last_batch { @visited.push(visit.address) }
-  }
-
-  prove if was_sound {
-    keeps_only_needed(@survivors, @heap) and @survivors.is_start(visit.address)
   }
 
   prove if was_sound {
@@ -261,8 +260,6 @@ inline fn follow_links(
   claim has_followed(old words, old pending, batch, fields, states, fields.end, words, pending)
 
   for at in fields.start..fields.end {
-    invariant has_followed(old words, old pending, batch, fields, states, at, words, pending)
-
     bits = words[at]
     if not word.is_link(bits) { continue }
     next = batch.step(states, fields.field_id(at))
@@ -271,7 +268,6 @@ inline fn follow_links(
     }
 
     if next == 0 { continue }
-    prove leads_from(batch, states, fields.id_at(at), next.trailing_zeros())
     words[at] = word.taken(bits)
     add_visit(edit pending, bits, next)
   }
@@ -289,7 +285,6 @@ fn Tracer.start_next_batch(edit self, edit words: [u64]) {
   }
 
   for done, address in @visited {
-    invariant words.size == old words.size
     invariant every at, was in old words {
       words[at] == if @visited[..done].has(at) { word.with_states(was, 0) } else { was }
     }

@@ -1,7 +1,7 @@
 // Why a permitted path can be walked in step through a heap and its collected copy.
 import ./automata { Paths }
 import ./outcome { is_collected, is_cut, is_moved_link, new_position, survives }
-import ./reach { is_followed, is_needed, may_step, reaches, reaches_next, reaches_start }
+import ./reach { is_followed, is_needed, may_step, reaches, reaches_next }
 import ./roots { Slot }
 import ./snapshot { Snapshot, target }
 import ./word { max_states }
@@ -28,16 +28,12 @@ pub spec fn are_counterparts(heap: Snapshot, was: u64, now: u64) -> Bool {
 pub proof fn walk_starts(heap: Snapshot, root: Slot) {
   require heap.roots.has(root), not root.paths.is_empty()
   claim is_on_path(heap, root, root.bits, root.paths)
-  claim if word.is_link(root.bits) { is_needed(heap, target(root.bits)) } by {
-    reach.root_is_needed(heap, root)
-  }
+  claim if word.is_link(root.bits) { is_needed(heap, target(root.bits)) }
 
   prove every state in 0..max_states {
     if word.is_link(root.bits) and root.paths.is_in(state) {
       reaches(heap, root, target(root.bits), state)
     }
-  } by {
-    reaches_start(heap, root, target(root.bits), state)
   }
 }
 
@@ -70,8 +66,6 @@ pub proof fn walk_goes_on(
   } by {
     reaches_next(heap, root, from, at, to)
   }
-
-  prove rest.is_in(rest.states.trailing_zeros())
 }
 
 pub proof fn kept_field_is_the_same(before: Snapshot, after: Snapshot, at: Int) {

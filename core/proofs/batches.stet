@@ -186,3 +186,21 @@ proof fn covered_roots_need_no_more(heap: Snapshot, survivors: Survivors, words:
     reaches_only(heap, root, (_, _) => root.is_followed())
   }
 }
+
+proof fn trace_leaves_garbage_alone(tracer: Tracer, words: [u64]) {
+  spec heap = tracer.heap
+
+  require tracer.is_sound(words, heap.shapes, true)
+
+  claim is_garbage_untouched(words, heap)
+
+  prove every at, bits in words {
+    if heap.is_object(at) and not is_needed(heap, at) { bits == heap.word(at) }
+  } by {
+    object_is_whole(heap, at)
+  }
+
+  prove every at in 0..words.size {
+    if is_followed(heap, at) { is_needed(heap, heap.owner(at)) }
+  }
+}

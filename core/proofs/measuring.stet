@@ -67,10 +67,6 @@ proof fn cut_links_are_the_only_loose_ends(
   } by {
     followed_link_joins_needed_objects(heap, at)
   }
-
-  prove every link: u64 {
-    if lists(targets, link) { is_found(words, pending, heap, target(link)) }
-  }
 }
 
 proof fn tallies_one_more(
@@ -91,7 +87,6 @@ proof fn tallies_one_more(
 
   claim is_tally(objects + 1, size + heap.end(object) - object, now, heap)
 
-  object_is_whole(heap, object)
   counts_a_run_more(
     heap.size(),
     object,

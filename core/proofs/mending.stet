@@ -6,16 +6,7 @@ proof fn rank_is_new_position(survivors: Survivors, heap: Snapshot, at: Int) {
   decreases at
   claim survivors.rank(at) == new_position(heap, at)
 
-  if at > 0 {
-    rank_is_new_position(survivors, heap, at - 1)
-    kept_words_survive(survivors, heap)
-    prove survivors.is_kept(at - 1) == survives(heap, at - 1)
-  }
-}
-
-proof fn kept_words_survive(survivors: Survivors, heap: Snapshot) {
-  require keeps_just_needed(survivors, heap)
-  claim every at in 0..survivors.capacity() { survivors.is_kept(at) == survives(heap, at) }
+  if at > 0 { rank_is_new_position(survivors, heap, at - 1) }
 }
 
 // The survivors' words before `end` have been mended, and the rest are as the trace left them.
@@ -31,7 +22,7 @@ spec fn is_mended(words: [u64], traced: [u64], heap: Snapshot, end: Int) -> Bool
 
 // The list has the target of each root that's cut, and of each link that's cut before `end`.
 spec fn lists_cuts(targets: [Address], heap: Snapshot, end: Int) -> Bool {
-  targets.size == heap.roots.count(root => is_cut_root(root)) + cuts_before(heap, end)
+  targets.size == cut_root_count(heap) + cuts_before(heap, end)
     and are_reachable(targets, heap)
     and (every root in heap.roots {
       if is_cut_root(root) { lists(targets, root.bits) }
@@ -60,24 +51,18 @@ proof fn garbage_needs_no_mending(
   require 0 <= start <= end, every at in start..end { not survives(heap, at) }
   require is_mended(words, traced, heap, start), lists_cuts(targets, heap, start)
   claim is_mended(words, traced, heap, end) and lists_cuts(targets, heap, end)
-
-  prove every at in start..=end { cuts_before(heap, at) == cuts_before(heap, start) }
 }
 
 proof fn survivors_add_up(survivors: Survivors, heap: Snapshot) {
   require keeps_just_needed(survivors, heap)
 
   spec size = heap.size()
-  claim every at in 0..=size { survivors.rank(at) == new_position(heap, at) } by {
-    rank_is_new_position(survivors, heap, at)
-  }
+  claim every at in 0..=size { survivors.rank(at) == new_position(heap, at) }
 
   claim every at in 0..size { survivors.is_kept(at) == survives(heap, at) }
   claim survivors.rank(survivors.capacity()) == survivors.rank(size)
   claim survivors.starts_before(survivors.capacity()) == needed_before(heap, size)
 
-  kept_words_survive(survivors, heap)
-  prove every at in size..=survivors.capacity() { survivors.rank(at) == survivors.rank(size) }
   prove every at in size..=survivors.capacity() {
     survivors.starts_before(at) == survivors.starts_before(size)
   }

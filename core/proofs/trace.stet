@@ -235,12 +235,6 @@ proof fn visit_is_sound(
   } by {
     step_is_wanted(heap, before.lanes, from, at, to)
   }
-
-  prove every at: Int, to: Int {
-    if before.steps(object, states, at, to) {
-      is_followed(heap, at) and is_wanted(heap, before.lanes, target(heap.word(at)), to)
-    }
-  }
 }
 
 proof fn visit_is_complete(
