@@ -209,6 +209,10 @@ pub fn Heap.field_count(self, object: Link) -> Size fails Error {
 // Whether two links lead to one object. That counts as following both, since a poisoned link no
 // longer knows where it led.
 pub fn Heap.is_same(self, a: Link, b: Link) -> Bool fails Error {
+  claim if succeeds {
+    result == (snapshot.target(a.bits) == snapshot.target(b.bits))
+  }
+
   claim if @is_old(a) { fails :stale_link } else if a.is_poisoned() { fails :poisoned(_) }
   claim if not @is_old(a) and not a.is_poisoned() {
     if @is_old(b) {

@@ -42,6 +42,11 @@ pub fn Roots.find(self, root: Root) -> Size fails Error {
 }
 
 pub fn Roots.remove(edit self, root: Root) fails Error {
+  // A generation never comes round again.
+  claim if succeeds {
+    @slots[root.index].generation > (old @slots)[root.index].generation
+  }
+
   index = @find(root)
   @slots[index] = Slot { bits: word.nil, paths: Paths.nothing(), generation: root.generation + 1 }
   @vacant.push(index)

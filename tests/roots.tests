@@ -14,6 +14,7 @@ test "a removed root isn't mistaken for the one that takes its slot" {
   var heap = Heap()
   removed = heap.add_root(:number(1), Paths.everything())
   heap.remove_root(removed)
+  for _ in 0..each(0, 1, 2, 255) { heap.remove_root(heap.add_root(:nil, Paths.everything())) }
   added = heap.add_root(:number(2), Paths.everything())
 
   expect heap.get_root(removed) fails :removed_root
