@@ -384,10 +384,10 @@ pub fn Heap.collect(edit self) -> ignorable Report {
     @is_well_formed() and result.extra.bytes <= result.freed.bytes
   }
 
-  before: ProofOnly<Snapshot> = proof_only(@snapshot())
+  spec before = @snapshot()
   @collections += 1
   done =
-    collector.collect(edit @words, edit @roots.slots, @object_count, @shapes, @automata, before)
+    collector.collect(edit @words, edit @roots.slots, @object_count, @shapes, @automata, @owners)
   @object_count = done.kept.objects
   @owners = proof_only(moving.new_owners(before))
   proof if before.is_valid() { moving.collected_heap_is_valid(before, @snapshot()) }

@@ -27,15 +27,27 @@ pub fn collect(
   object_count: Size,
   shapes: Shapes,
   automata: Automata,
-  heap: ProofOnly<Snapshot>,
+  owners: ProofOnly<List<Int>>,
 ) -> Report {
-  proved require heap.words == words and heap.roots == roots and heap.object_count == object_count
-  proved require identical(heap.shapes, shapes) and identical(heap.automata, automata)
+  // Passing this in would take a `proved require`, which every importer would have to prove again.
+  spec before = Snapshot {
+    words: old words,
+    owners,
+    roots: old roots,
+    object_count,
+    shapes,
+    automata,
+  }
+
   claim result.kept.bytes == words.size * word.bytes
   claim result.kept.bytes + result.freed.bytes == old words.size * word.bytes
-  claim if heap.is_valid() { are_new_words(heap, words) and are_new_roots(heap, roots) }
-  claim if heap.is_valid() { is_report_on(result, heap) }
+  claim if before.is_valid() {
+    are_new_words(before, words) and are_new_roots(before, roots)
+  }
 
+  claim if before.is_valid() { is_report_on(result, before) }
+
+  heap: ProofOnly<Snapshot> = proof_only(before)
   survivors = trace_paths(edit words, roots, shapes, automata, heap)
 
   var cut_targets = List<Address>()

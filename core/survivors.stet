@@ -109,7 +109,7 @@ pub fn Survivors.first(self) -> Cursor {
 
 // Returns the next survivor's address. Taking the addresses from a bitmap is faster than adding up
 // the objects' sizes, as no visit has to wait for the one before.
-pub inline fn Survivors.next(self, edit cursor: Cursor, from: ProofOnly<Int>) -> Size? {
+internal inline fn Survivors.next(self, edit cursor: Cursor, from: ProofOnly<Int>) -> Size? {
   proved require @is_at(cursor, from)
   claim if result is some(start) {
     start >= from and @is_start(start) and @is_at(cursor, start + 1)

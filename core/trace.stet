@@ -33,7 +33,7 @@ type Tracer {
 
 // Returns the objects that are reached, and marks each link that's followed as taken. The
 // survivors' headers may be left with states in them.
-pub fn trace_paths(
+internal fn trace_paths(
   edit words: [u64],
   roots: [Slot],
   shapes: Shapes,
