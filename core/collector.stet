@@ -267,7 +267,9 @@ fn measure_useless(
     }
 
     prove if was_mended { survivors.is_kept(address) == is_needed(heap, address) }
-    if survivors.has(address) or word.states(words[address]) != 0 { continue }
+
+    // The header is tested first because it has been prefetched, and the bitmap hasn't.
+    if word.states(words[address]) != 0 or survivors.has(address) { continue }
 
     spec unmarked = words
     fields = shapes.extent(words, address)
