@@ -1,5 +1,6 @@
 // A program collects when memory is short, so a collection mustn't need many times the heap's size.
-import livegc { Heap, Transition }
+import livegc { Heap, Label, Link, Shape, Transition }
+import random { Rng }
 import tasks
 
 // What a collection may use beside the heap, as a multiple of the heap's size.
@@ -8,6 +9,9 @@ const allowance = 6
 fn main() {
   collect_within_allowance("an array that 16 roots share", shared_array())
   collect_within_allowance("an array whose items link back to it", array_with_parent_links())
+  for seed in 0..100 {
+    collect_within_allowance("the random heap {seed}", random_heap(seed))
+  }
 }
 
 fn collect_within_allowance(name: Str, heap: Heap) {
@@ -47,4 +51,40 @@ fn array_with_parent_links() -> Heap {
   shallow = heap.add_automaton(List.filled_by(31, depth => Transition(depth, :anything, depth + 1)))
   _ = heap.add_root(:link(array), shallow.paths())
   heap
+}
+
+// About a megabyte of objects, from narrow to very wide, under roots with up to 40 automata.
+fn random_heap(seed: Int) -> Heap {
+  var rng = random.new(seed), heap = Heap(), objects = List<Link>()
+  pair = heap.add_record("Pair", ["left", "right"])
+  vector = heap.add_array("Vector")
+  widest = 1 << rng.below(17)
+  while heap.used_bytes() < 1_000_000 {
+    (shape, size) = if rng.chance(0.5) { (pair, 2) } else { (vector, rng.below(widest)) }
+    objects.push(heap.allocate_filled(shape, size, :nil))
+  }
+
+  // A short reach gives long chains, and a long one gives a shuffled graph.
+  reach = 2 << rng.below(17)
+  for at, object in objects {
+    for index in 0..heap.field_count(object) {
+      heap.set(object, index, :link(objects[(at + rng.below(reach)) % objects.size]))
+    }
+  }
+
+  for _ in 0..=rng.below(40) {
+    automaton = heap.add_automaton(random_transitions(edit rng, pair, vector))
+    _ = heap.add_root(:link(objects[rng.below(objects.size)]), automaton.paths())
+  }
+
+  heap
+}
+
+// Every state has a way out, so that paths are long.
+fn random_transitions(edit rng: Rng, pair: Shape, vector: Shape) -> List<Transition> {
+  labels: [Label] = [:anything, :anything, :every_field(vector), :field(pair, 0), :field(pair, 1)]
+  state_count = 1 << rng.below(6)
+  List.filled_by(2 * state_count, index => {
+    Transition(index % state_count, labels[rng.below(labels.size)], rng.below(state_count))
+  })
 }
