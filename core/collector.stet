@@ -256,7 +256,7 @@ fn measure_useless(
     }
   }
 
-  while pending.next(words, address => address) is some(address) {
+  while pending.next(address => words.prefetch(address)) is some(address) {
     invariant if was_mended { has_only_marked_useless(words, old words, heap) }
     invariant if was_mended { has_no_loose_ends(words, pending, heap) }
     invariant if was_mended { is_tally(objects, size, words, heap) }

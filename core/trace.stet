@@ -5,6 +5,7 @@
 // and an object that's reached again in a new state is traced for that state too.
 part proofs/trace, proofs/batches
 
+import ./agenda { Agenda, Visit, is_pending }
 import ./automata { Automata, Machine, leads }
 import ./batch { Batch }
 import ./marks { is_garbage_untouched, is_marked_copy, is_traced, keeps_only_needed }
@@ -16,13 +17,10 @@ import ./shapes { Extent, Shapes }
 import ./snapshot { Snapshot, object_is_whole, target, word_has_owner }
 import ./survivors { Survivors }
 import ./word { Address, States, has_state, max_states }
-import ./worklist { Worklist }
-
-data Visit { address: Address, states: States }
 
 type Tracer {
   batch: Batch,
-  pending: Worklist<Visit>,
+  pending: Agenda,
   // The objects whose masks have to be cleared before the next batch gives the bits a new meaning.
   visited: List<Address>,
   survivors: Survivors,
@@ -48,7 +46,7 @@ internal fn trace_paths(
 
   var tracer = Tracer {
     batch: Batch(shapes.field_names.size),
-    pending: Worklist<Visit>.of([], Visit { address: 0, states: 0 }),
+    pending: Agenda(),
     visited: [],
     survivors: Survivors(words.size),
     heap,
@@ -185,7 +183,7 @@ inline fn Tracer.visit_next(
   claim if was_sound { @carries_on(words, old self, old words) }
   claim result or every object: Int, bit: Int { not is_pending(@pending, object, bit) }
 
-  visit = next_visit(edit @pending, words) else return false
+  visit = @pending.next(words) else return false
   header = words[visit.address]
   seen = word.states(header)
   new_states = visit.states & ~seen
@@ -227,32 +225,20 @@ inline fn Tracer.visit_next(
   true
 }
 
-inline fn next_visit(edit pending: Worklist<Visit>, words: [u64]) -> Visit? {
-  claim every object: Int, bit: Int {
-    is_pending(old pending, object, bit)
-      == (is_pending(pending, object, bit)
-        or (result is some(visit) and visit.address == object and has_state(visit.states, bit)))
-  }
-
-  claim result is not none or every object: Int, bit: Int { not is_pending(pending, object, bit) }
-
-  pending.next(words, visit => visit.address)
-}
-
-inline fn add_visit(edit pending: Worklist<Visit>, link: u64, states: States) {
+inline fn add_visit(edit pending: Agenda, link: u64, states: States) {
   claim every object: Int, bit: Int {
     is_pending(pending, object, bit)
       == (is_pending(old pending, object, bit)
         or (object == target(link) and has_state(states, bit)))
   }
 
-  pending.push(Visit { address: word.address(link), states })
+  pending.add(Visit { address: word.address(link), states })
 }
 
 // Takes each of an object's links that one of these states has a transition on.
 inline fn follow_links(
   edit words: [u64],
-  edit pending: Worklist<Visit>,
+  edit pending: Agenda,
   batch: Batch,
   fields: Extent,
   states: States,

@@ -41,7 +41,7 @@ pub inline fn Worklist.push(edit self, item: T) {
 }
 
 // Removes one item, in no particular order.
-pub inline fn Worklist.next(edit self, words: [u64], address_of: fn(T) -> Size) -> T? {
+pub inline fn Worklist.next(edit self, prefetch: fn(T)) -> T? {
   claim if result is some(item) { (old self).has(item) }
   claim every item: T {
     if @has(item) { result is not none and (old self).has(item) }
@@ -54,7 +54,7 @@ pub inline fn Worklist.next(edit self, words: [u64], address_of: fn(T) -> Size) 
   while @queued < lookahead and @stack.pop() is some(item) {
     invariant every other: T { @has(other) == (old self).has(other) }
 
-    words.prefetch(address_of(item))
+    prefetch(item)
     @queue[(@front + @queued) % lookahead] = item
     @queued += 1
   }

@@ -6,11 +6,11 @@ test "each item comes out once, however pushes and removals are mixed" (
   for step in steps {
     if step is some(item) {
       pending.push(item)
-    } else if pending.next([], _ => 0) is some(item) {
+    } else if pending.next(_ => {}) is some(item) {
       found.push(item)
     }
   }
 
-  while pending.next([], _ => 0) is some(item) { found.push(item) }
+  while pending.next(_ => {}) is some(item) { found.push(item) }
   expect found.sorted() == (first + steps.filter_map(step => step)).sorted()
 }

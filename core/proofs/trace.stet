@@ -8,16 +8,6 @@ spec fn is_marked(words: [u64], object: Int, bit: Int) -> Bool {
   0 <= object < words.size and has_state(word.states(words[object]), bit)
 }
 
-spec fn is_pending(pending: Worklist<Visit>, object: Int, bit: Int) -> Bool {
-  opaque
-
-  claim if result { 0 <= bit < max_states and 0 <= object <= 1 << 56 }
-
-  any visit: Visit {
-    pending.has(visit) and visit.address == object and has_state(visit.states, bit)
-  }
-}
-
 // The object has been visited in this bit's state, or will be.
 spec fn Tracer.is_due(self, words: [u64], object: Int, bit: Int) -> Bool {
   is_marked(words, object, bit) or is_pending(@pending, object, bit)
@@ -160,7 +150,7 @@ spec fn Tracer.steps(self, object: Int, states: States, at: Int, to: Int) -> Boo
     and leads_from(@batch, states, @heap.field_id(at), to)
 }
 
-// What a visit does, in an object's new states, counting from before it left the worklist.
+// What a visit does, in an object's new states, counting from before it left the agenda.
 spec fn is_visit(
   before: Tracer,
   was: [u64],
@@ -277,13 +267,13 @@ proof fn visit_is_complete(
 // What `follow_links` has done, once it has dealt with the fields before `end`.
 spec fn has_followed(
   was: [u64],
-  before: Worklist<Visit>,
+  before: Agenda,
   batch: Batch,
   fields: Extent,
   states: States,
   end: Int,
   now: [u64],
-  after: Worklist<Visit>,
+  after: Agenda,
 ) -> Bool {
   now.size == was.size
     and (every at in 0..was.size {
