@@ -35,3 +35,13 @@ test "adding an automaton again gives the same one" {
   expect heap.add_automaton([Transition(0, :field(cons, 1), 0)]).paths() == spine
   expect heap.add_automaton([Transition(0, :anything, 0)]).paths() == Paths.everything()
 }
+
+test "the same transitions in another order give the same automaton" {
+  var heap = Heap()
+  cons = heap.add_record("Cons", ["head", "tail"])
+  (head, tail) = (Transition(0, :field(cons, 0), 1), Transition(0, :field(cons, 1), 0))
+  first = heap.add_automaton([head, tail]).paths()
+
+  expect heap.add_automaton([tail, head]).paths() == first
+  expect heap.add_automaton([head, tail, head]).paths() == first
+}
