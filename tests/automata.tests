@@ -1,4 +1,5 @@
-import livegc { Heap, Paths, Transition }
+import livegc { Heap, Label, Paths, State, Transition }
+import random
 
 test "an automaton has states up to the highest that it mentions" {
   var heap = Heap()
@@ -44,4 +45,25 @@ test "the same transitions in another order give the same automaton" {
 
   expect heap.add_automaton([tail, head]).paths() == first
   expect heap.add_automaton([head, tail, head]).paths() == first
+}
+
+// A state, one of a few labels, and another state.
+type Step = (State, u8, State)
+
+test "neither order nor repeats make an automaton a new one" (steps: List<Step>, seed: Int) {
+  var heap = Heap(), rng = random.new(seed)
+  pair = heap.add_record("Pair", ["left", "right"])
+  vector = heap.add_array("Vector")
+  labels: [Label] = [
+    :anything,
+    :field(pair, 0),
+    :field(pair, 1),
+    :every_field(pair),
+    :every_field(vector),
+  ]
+  transitions = steps.map(((from, label, to)) => Transition(from, labels[label % labels.size], to))
+  var again = transitions + transitions.filter(_ => rng.chance(0.3))
+  rng.shuffle(edit again)
+
+  expect heap.add_automaton(again).paths() == heap.add_automaton(transitions).paths()
 }
