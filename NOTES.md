@@ -30,4 +30,5 @@
 - An automaton can't single out one item of an array. `:field` on an array's shape is refused.
 - `:every_field` on a record without fields permits nothing, but its states count in `state_count`.
 - A start state that no transition mentions keeps just the root's own object.
-- Shapes and automata last as long as their heap. Adding the same transitions again takes no more room.
+- Shapes and automata last as long as their heap. Adding the same transitions again, in any order,
+  takes no more room.

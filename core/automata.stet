@@ -94,6 +94,11 @@ pub fn only(state: State) -> States {
 // A transition on one field, or on any field if that's none.
 pub data Edge { from: State, field: FieldId?, to: State }
 
+// Edges are sorted by this, with those on any field first.
+fn Edge.field_key(self) -> Int { @field else any_field_key }
+
+const any_field_key = -1
+
 pub data Machine { state_count: StateCount, edges: List<Edge> }
   where every edge in edges { edge.from < state_count and edge.to < state_count }
 
@@ -189,10 +194,20 @@ pub fn Automata.add(edit self, transitions: [Transition], known: Shapes) -> Auto
     add_edges(edit edges, from, fields_of(transition.label, known), to)
   }
 
+  normalize(edit edges)
   machine = Machine { state_count, edges }
   id = @ids.get_or_insert(machine, @machines.size)
   if id == @machines.size { @machines.push(machine) }
   Automaton { id, state_count }
+}
+
+// The same transitions make the same machine, in any order and however often each is given.
+fn normalize(edit edges: List<Edge>) {
+  claim every edge in edges { (old edges).has(edge) }
+  claim every edge in old edges { edges.has(edge) }
+
+  edges.sort_by(edge => (edge.field_key(), edge.from, edge.to))
+  edges.dedup()
 }
 
 fn add_edges(edit edges: List<Edge>, from: State, fields: [FieldId?], to: State) {
