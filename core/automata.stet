@@ -100,7 +100,35 @@ fn Edge.field_key(self) -> Int { @field else any_field_key }
 const any_field_key = -1
 
 pub data Machine { state_count: StateCount, edges: List<Edge> }
-  where every edge in edges { edge.from < state_count and edge.to < state_count }
+  where (every edge in edges { edge.from < state_count and edge.to < state_count })
+    and are_in_field_order(edges)
+
+fn are_in_field_order(edges: [Edge]) -> Bool {
+  every at in 1..edges.size { edges[at - 1].field_key() <= edges[at].field_key() }
+}
+
+// The same edges make the same machine, in any order and however often each is given.
+pub fn Machine.new(state_count: StateCount, take edges: List<Edge>) -> Machine {
+  claim result.state_count == state_count
+  claim every edge in result.edges { (old edges).has(edge) }
+  claim every edge in old edges { result.edges.has(edge) }
+
+  edges.sort_by(edge => (edge.field_key(), edge.from, edge.to))
+  edges.dedup()
+  Machine { state_count, edges }
+}
+
+// An automaton may name every field of a large program, so this doesn't read all of its edges.
+fn Machine.edges_on(self, field_key: Int) -> [Edge] {
+  claim every edge in result { @edges.has(edge) and edge.field_key() == field_key }
+  claim every edge in @edges {
+    if edge.field_key() == field_key { result.has(edge) }
+  }
+
+  start = @edges.partition_point(edge => edge.field_key() < field_key)
+  end = @edges.partition_point(edge => edge.field_key() <= field_key)
+  @edges[start..end]
+}
 
 // Whether following a field can take a machine with these edges from one state to another.
 pub spec fn leads(edges: [Edge], from: Int, field: Int, to: Int) -> Bool {
@@ -194,20 +222,10 @@ pub fn Automata.add(edit self, transitions: [Transition], known: Shapes) -> Auto
     add_edges(edit edges, from, fields_of(transition.label, known), to)
   }
 
-  normalize(edit edges)
-  machine = Machine { state_count, edges }
+  machine = Machine(state_count, edges)
   id = @ids.get_or_insert(machine, @machines.size)
   if id == @machines.size { @machines.push(machine) }
   Automaton { id, state_count }
-}
-
-// The same transitions make the same machine, in any order and however often each is given.
-fn normalize(edit edges: List<Edge>) {
-  claim every edge in edges { (old edges).has(edge) }
-  claim every edge in old edges { edges.has(edge) }
-
-  edges.sort_by(edge => (edge.field_key(), edge.from, edge.to))
-  edges.dedup()
 }
 
 fn add_edges(edit edges: List<Edge>, from: State, fields: [FieldId?], to: State) {
@@ -263,18 +281,22 @@ pub fn Automata.after(self, paths: Paths, field: FieldId) -> Paths? {
     (result is some(rest) and has_state(rest.states, to)) == @may_lead(paths, field, to)
   }
 
-  edges = @machines[paths.automaton].edges
-  var states: States = 0
-  for done, edge in edges {
-    invariant every to in 0..max_states {
-      has_state(states, to) == any from in 0..max_states {
-        has_state(paths.states, from) and leads(edges[..done], from, field, to)
-      }
-    }
+  machine = @machines[paths.automaton]
+  states = targets(machine.edges_on(any_field_key), paths.states)
+    | targets(machine.edges_on(field), paths.states)
+  if states == 0 { none } else { Paths { ..paths, states } }
+}
 
-    is_on_field = edge.field is none or edge.field == field
-    if is_on_field and (paths.states & only(edge.from)) != 0 { states |= only(edge.to) }
+// The states that these edges lead to, from any of `states`.
+fn targets(edges: [Edge], states: States) -> States {
+  claim every to in 0..max_states {
+    has_state(result, to) == any edge in edges { has_state(states, edge.from) and edge.to == to }
   }
 
-  if states == 0 { none } else { Paths { ..paths, states } }
+  var reached: States = 0
+  for edge in edges {
+    if (states & only(edge.from)) != 0 { reached |= only(edge.to) }
+  }
+
+  reached
 }

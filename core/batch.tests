@@ -7,7 +7,7 @@ type SmallField = Int where 0 <= it < field_ids
 type Edges = List<(SmallState, SmallField?, SmallState)>
 
 fn machine_of(edges: Edges) -> Machine {
-  Machine { state_count: 8, edges: edges.map(((from, field, to)) => Edge { from, field, to }) }
+  Machine(8, edges.map(((from, field, to)) => Edge { from, field, to }))
 }
 
 test "automata that share a mask step as each would alone" (
