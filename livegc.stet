@@ -173,6 +173,9 @@ pub fn Heap.follow(self, object: Link, index: Int) -> Link? fails Error {
   claim if @is_old(object) { fails :stale_link } else if object.is_poisoned() { fails :poisoned(_) }
   claim if @get(object, index) returns :link(link) and link.is_poisoned() { fails :poisoned(_) }
   claim if succeeds and result is some(target) { not target.is_poisoned() }
+  claim if @get(object, index) returns value and not is_poison(value) {
+    succeeds and is_target_of(result, value)
+  }
 
   @target(@get(object, index))
 }
@@ -276,6 +279,9 @@ pub fn Heap.follow_root(self, root: Root) -> Link? fails Error {
   claim if succeeds and @is_valid() and result is some(target) { @owns(target) }
   claim if @get_root(root) returns :link(link) and link.is_poisoned() { fails :poisoned(_) }
   claim if succeeds and result is some(target) { not target.is_poisoned() }
+  claim if @get_root(root) returns value and not is_poison(value) {
+    succeeds and is_target_of(result, value)
+  }
 
   @target(@get_root(root))
 }
@@ -458,6 +464,12 @@ fn Heap.is_stale(self, link: Link) -> Bool { link.collections != @collections }
 
 // The claims' own word for a stale link, so that they don't share a slip in `is_stale`.
 spec fn Heap.is_old(self, link: Link) -> Bool { link.collections != @collections }
+
+spec fn is_poison(value: Value) -> Bool { value is :link(link) and link.is_poisoned() }
+
+spec fn is_target_of(found: Link?, value: Value) -> Bool {
+  if found is some(link) { identical(value, :link(link)) } else { value is not :link(_) }
+}
 
 // Every use of a link's object comes through here.
 fn Heap.address(self, link: Link) -> Address fails Error {
