@@ -129,7 +129,13 @@ pub fn Heap.allocate(edit self, shape: Shape, fields: [Value]) -> Link fails Err
     grows_valid((old self).snapshot(), @snapshot())
   }
 
-  claim if any value in fields { value is :link(link) and @is_old(link) } { fails }
+  claim if succeeds { @has_added(result, shape, fields.size, old self) }
+  claim every index, value in fields {
+    if succeeds and (old self).owns_value(value) { @holds(result, index, value) }
+  }
+
+  claim succeeds
+    == (@shapes.fits(shape, fields.size) and every value in fields { @can_store(value) })
   claim if fails { identical(self, old self) }
 
   @check_field_count(shape, fields.size)
@@ -148,7 +154,12 @@ pub fn Heap.allocate_filled(edit self, shape: Shape, size: Size, value: Value) -
     grows_valid((old self).snapshot(), @snapshot())
   }
 
-  claim if value is :link(link) and @is_old(link) { fails }
+  claim if succeeds { @has_added(result, shape, size, old self) }
+  claim every index in 0..size {
+    if succeeds and (old self).owns_value(value) { @holds(result, index, value) }
+  }
+
+  claim succeeds == (@shapes.fits(shape, size) and @can_store(value))
   claim if fails { identical(self, old self) }
 
   @check_field_count(shape, size)
@@ -187,7 +198,20 @@ pub fn Heap.set(edit self, object: Link, index: Int, value: Value) fails Error {
     stays_valid((old self).snapshot(), @snapshot())
   }
 
-  claim if value is :link(link) and @is_old(link) { fails }
+  // It writes the field that it's given, and no other.
+  claim if succeeds
+      and (old self).is_valid()
+      and (old self).owns(object)
+      and (old self).owns_value(value) {
+    @holds(object, index, value)
+  }
+
+  claim identical(self, Heap { ..old self, words: @words }) and @words.size == old @words.size
+  claim every at, was in old @words {
+    @words[at] == was or at == (old self).snapshot().start(snapshot.target(object.bits)) + index
+  }
+
+  claim succeeds == ((old self).get(object, index) succeeds and @can_store(value))
   claim if @is_old(object) { fails :stale_link } else if object.is_poisoned() { fails :poisoned(_) }
   claim if fails { identical(self, old self) }
 
@@ -464,6 +488,24 @@ fn Heap.is_stale(self, link: Link) -> Bool { link.collections != @collections }
 
 // The claims' own word for a stale link, so that they don't share a slip in `is_stale`.
 spec fn Heap.is_old(self, link: Link) -> Bool { link.collections != @collections }
+
+spec fn Heap.can_store(self, value: Value) -> Bool {
+  if value is :link(link) { not @is_old(link) } else { true }
+}
+
+spec fn Heap.holds(self, object: Link, index: Int, value: Value) -> Bool {
+  @get(object, index) returns found and identical(found, value)
+}
+
+// The object is a new one with this shape and size, and the earlier objects are as they were.
+spec fn Heap.has_added(self, object: Link, shape: Shape, size: Int, earlier: Heap) -> Bool {
+  earlier.words.is_prefix_of(@words)
+    and snapshot.target(object.bits) == earlier.words.size
+    and @shape_of(object) returns found
+    and found == shape
+    and @field_count(object) returns count
+    and count == size
+}
 
 spec fn is_poison(value: Value) -> Bool { value is :link(link) and link.is_poisoned() }
 

@@ -70,6 +70,11 @@ fn Shapes.add(edit self, name: Str, take field_names: List<Text>, is_array: Bool
 
 pub fn Shapes.has(self, shape: Shape) -> Bool { shape.id < @layouts.size }
 
+// Whether an object of this shape can have this many fields.
+pub spec fn Shapes.fits(self, shape: Shape, size: Int) -> Bool {
+  @layouts.get(shape.id) is some(layout) and (layout.is_array or size == layout.field_ids)
+}
+
 pub fn Shapes.layout(self, shape: Shape) -> Layout { @layouts[shape.id] }
 
 pub fn Shapes.name(self, shape: Shape) -> Str { @names[shape.id] }
