@@ -1,6 +1,15 @@
 # Notes
 
 ## Open questions
+- **Should a link, root, shape or paths from another heap be refused?** For now they aren't, and the
+  rules below suppose that each stays with its own heap. That matters to a runtime with several
+  heaps, or one that goes back to a copy. With no error, a foreign link reads or overwrites some other
+  object, foreign paths free what's needed, and removing a foreign root can put two roots in one
+  slot. A later collection may panic. To refuse them, `Heap.new` could draw a random identity, but
+  every importer would have to grant `Random`, or it could take one from its caller. Either changes
+  how a heap is made, and neither tells a heap from its copy.
+- **Should a heap have a size limit?** For now it has none, so `allocate_filled` with a huge size
+  panics for lack of memory. A limit would make that an `Error` that a runtime could pass on.
 - **Is loading a poisoned link the same as following it?** Decided: no. `length(append(a, b))` copies
   every head and looks at none, so a poisoned link can be loaded and stored. Any use of the object
   behind it fails.
@@ -8,8 +17,6 @@
   header. A larger one is refused. A heap can have any number of automata.
 - **What is "plain reachability" after an earlier collection?** Decided: plain tracing of the heap as
   it is now. An object that was freed early counts once, in the report of the collection that freed it.
-- **Should a link from another heap be detected?** Decided: no, since a heap has no identity without a
-  port for random numbers. The rules below suppose that handles stay with their own heap.
 
 ## Rules that must always hold
 1. Every path that a root permits reads the same values after a collection as before it.
@@ -32,3 +39,5 @@
 - A start state that no transition mentions keeps just the root's own object.
 - Shapes and automata last as long as their heap. Adding the same transitions again, in any order,
   takes no more room.
+- A removed root's slot is reused but never released, so a collection takes some time for each root
+  that the heap held at its peak.
