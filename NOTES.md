@@ -1,22 +1,8 @@
 # Notes
 
 ## Open questions
-- **Should a link, root, shape or paths from another heap be refused?** For now they aren't, and the
-  rules below suppose that each stays with its own heap. That matters to a runtime with several
-  heaps, or one that goes back to a copy. With no error, a foreign link reads or overwrites some other
-  object, foreign paths free what's needed, and removing a foreign root can put two roots in one
-  slot. A later collection may panic. To refuse them, `Heap.new` could draw a random identity, but
-  every importer would have to grant `Random`, or it could take one from its caller. Either changes
-  how a heap is made, and neither tells a heap from its copy.
-- **Should a heap have a size limit?** For now it has none, so `allocate_filled` with a huge size
-  panics for lack of memory. A limit would make that an `Error` that a runtime could pass on.
-- **Is loading a poisoned link the same as following it?** Decided: no. `length(append(a, b))` copies
-  every head and looks at none, so a poisoned link can be loaded and stored. Any use of the object
-  behind it fails.
-- **How small is a "small" automaton?** Decided: up to 32 states, so that an object's mask fits in its
-  header. A larger one is refused. A heap can have any number of automata.
-- **What is "plain reachability" after an earlier collection?** Decided: plain tracing of the heap as
-  it is now. An object that was freed early counts once, in the report of the collection that freed it.
+- **Does `Cons.head Unit.?` permit `Cons.head`, if Unit has no fields?** No path gets to the end of
+  that pattern. Decided: yes, since a program may stop anywhere, as it does in `a = Cons.tail a`.
 
 ## Rules that must always hold
 1. Every path that a root permits reads the same values after a collection as before it.
@@ -26,8 +12,18 @@
 5. A link never leads to some other object that has taken its target's place.
 6. The report says exactly how much more was freed than plain tracing would have freed.
 7. A call that's refused changes nothing.
+8. Paths that are read or combined permit exactly what README.md describes, never a path less or more.
+9. Writing paths and reading them back changes nothing that they permit.
+10. Results of reading and combining that permit the same are equal, to each other and to any such
+    ready-made paths, and share one automaton. In one heap, paths that permit the same are written the same.
+11. No call that reads, combines, compares or writes paths hangs or crashes.
+
+They suppose that links, roots, shapes and paths stay with their own heap. That isn't checked, and a
+heap has no size limit. The owner has settled both as stated limits.
 
 ## Other rules
+- "Plain tracing" is of the heap as it is now. An object that was freed early counts once, in the
+  report of the collection that freed it.
 - An object that a path reaches keeps its shape and all of its numbers and nils. Only links are poisoned.
 - A link that no path takes is poisoned even if its target survives by another path.
 - A root with `Paths.nothing()` has its own link poisoned, but keeps a number.
@@ -41,3 +37,10 @@
   takes no more room.
 - A removed root's slot is reused but never released, so a collection takes some time for each root
   that the heap held at its peak.
+- `nothing` is special only as the whole text. Elsewhere it's a name like any other.
+- A `;` after the last rule is malformed, and so is a rule's name in quotes. `**` means the same as `*`.
+- White space is ASCII's, and may also stand around a step's dot.
+- A rule that the result never uses is still checked.
+- A shape's name that's declared twice is ambiguous, even if only one of the two has the field.
+- `through` and `after` refuse the labels that a transition would, even when they're given nothing.
+- A missed path has `?` only for a field of a shape that's yet to be declared. It may have ambiguous names.
