@@ -3,17 +3,19 @@
 
 pub module
 
-part laws
+part laws, paths
 
 import ./core/automata { Automata, permits }
 import ./core/collector
 import ./core/errors
 import ./core/moving
 import ./core/outcome { is_collected, is_report_on }
+import ./core/path_graph { Graph }
 import ./core/reach
 import ./core/report
 import ./core/roots { Roots }
 import ./core/shapes { Shapes }
+import ./core/smallest { smallest_machine }
 import ./core/snapshot { Snapshot, grows_valid, stays_valid }
 import ./core/walking
 import ./core/well_formed

@@ -222,10 +222,26 @@ pub fn Automata.add(edit self, transitions: [Transition], known: Shapes) -> Auto
     add_edges(edit edges, from, fields_of(transition.label, known), to)
   }
 
-  machine = Machine(state_count, edges)
+  Automaton { id: @intern(Machine(state_count, edges)), state_count }
+}
+
+// Returns the paths from a machine's state 0, or nothing if there's no machine.
+pub fn Automata.add_machine(edit self, machine: Machine?) -> Paths {
+  claim (old @machines).is_prefix_of(@machines) and @has_paths(result)
+  claim if machine is some(added) {
+    @machines.get(result.automaton) == added and result.states == only(0)
+  } else {
+    result == Paths.nothing()
+  }
+
+  added = machine else return Paths.nothing()
+  Paths { automaton: @intern(added), states: only(0) }
+}
+
+fn Automata.intern(edit self, take machine: Machine) -> Size {
   id = @ids.get_or_insert(machine, @machines.size)
   if id == @machines.size { @machines.push(machine) }
-  Automaton { id, state_count }
+  id
 }
 
 fn add_edges(edit edges: List<Edge>, from: State, fields: [FieldId?], to: State) {

@@ -1,5 +1,8 @@
 import ./word { max_states }
 
+// The most combinations of states that one call looks at.
+pub const max_combinations = 10_000
+
 // Why a heap refused a call. A call that fails has changed nothing.
 pub type Error =
   // The link was cut by a collection. `cut_at` is a field, such as "Cons.head", or "a root".
@@ -14,6 +17,10 @@ pub type Error =
   | wrong_field_count(shape: Text, expected: Size, given: Size)
   | state_out_of_range(Int)
   | array_item_in_label(shape: Text)
+  // The result's smallest deterministic automaton has more states than fit in a mask.
+  | too_large
+  // The answer would take too long to work out.
+  | too_complex
 
 pub Error is Shown {
   fn text(self) -> Text {
@@ -31,6 +38,8 @@ pub Error is Shown {
         "an automaton's states go from 0 to {max_states - 1}, so it can't have a state {state}"
       :array_item_in_label(shape) =>
         "an automaton can't tell the items of the array {shape} apart: use :every_field"
+      :too_large => "the paths are too large: they need an automaton of over {max_states} states"
+      :too_complex => "the paths are too complex: they have over {max_combinations.with_commas()} combinations of states"
     }
   }
 }

@@ -1,0 +1,119 @@
+// Runs a graph deterministically, by tracking the combination of nodes that it may be at.
+import ./errors { Error, max_combinations }
+import ./node_set { Node, NodeSet }
+import ./path_graph { Arrow, Fields, Graph }
+import ./shapes { FieldId }
+
+// Numbers a set of fields that the graph treats alike, so that thousands can be tried as one.
+pub type Class = Size
+
+// The fields that the graph doesn't name, including those of shapes that are declared later.
+pub const unnamed: Class = 0
+
+// Numbers a combination, in the order that they're met.
+pub type Combination = Size
+
+// A step from some node. Steps that join the same pairs of nodes form a group.
+data Exit { group: Size, to: Node }
+
+const any_field_group = 0
+
+pub type Subsets {
+  // The fields of each class, in the order of their lowest. `unnamed` lists none.
+  pub readonly classes: List<List<FieldId>> = [[]],
+  classes_of_group: List<List<Class>> = [[unnamed]],
+  exits: List<List<Exit>>,
+  skips: List<List<Node>>,
+  // The combinations so far, by their nodes before and after any skips.
+  arrivals: Map<NodeSet, Combination> = Map(),
+  combinations: Map<NodeSet, ()> = Map(),
+}
+
+pub fn Subsets.new(graph: Graph) -> Subsets {
+  var subsets = Subsets {
+    exits: List<List<Exit>>.filled(graph.node_count, []),
+    skips: List<List<Node>>.filled(graph.node_count, []),
+  }
+
+  for skip in graph.skips { subsets.skips[skip.from].push(skip.to) }
+  subsets.add_steps(graph.steps)
+  subsets
+}
+
+// Fields that are in the same groups form a class.
+fn Subsets.add_steps(edit self, steps: Map<Fields?, List<Arrow>>) {
+  var groups = Map<List<Arrow>, Size>(), groups_of_field = Map<FieldId, List<Size>>()
+  for label, arrows in steps {
+    if label is some(fields) {
+      group = groups.get_or_insert_by(arrows, () => @add_group(arrows))
+      for field in fields.start..fields.end { groups_of_field.get_or_insert(field, []).push(group) }
+    } else {
+      @add_exits(any_field_group, arrows)
+    }
+  }
+
+  var alike = Map<List<Size>, List<FieldId>>()
+  for field in groups_of_field.keys().sorted() {
+    alike.get_or_insert(groups_of_field[field], []).push(field)
+  }
+
+  for shared, fields in alike {
+    for group in shared { @classes_of_group[group].push(@classes.size) }
+    @classes.push(fields)
+  }
+}
+
+fn Subsets.add_group(edit self, arrows: [Arrow]) -> Size {
+  group = @classes_of_group.size
+  @classes_of_group.push([])
+  @add_exits(group, arrows)
+  group
+}
+
+fn Subsets.add_exits(edit self, group: Size, arrows: [Arrow]) {
+  for arrow in Set.of(arrows) { @exits[arrow.from].push(Exit { group, to: arrow.to }) }
+}
+
+// The combination that the graph is in once it has got to these nodes.
+pub fn Subsets.arrive(edit self, nodes: NodeSet) -> ignorable Combination fails Error {
+  if @arrivals.get(nodes) is some(known) { return known }
+  if @arrivals.size == max_combinations { fail :too_complex }
+  combination = @combinations.position_or_insert(@after_skips(nodes), ())
+  @arrivals[nodes] = combination
+  combination
+}
+
+pub fn Subsets.count(self) -> Size { @combinations.size }
+
+pub fn Subsets.nodes_of(self, combination: Combination) -> read NodeSet {
+  @combinations.key_at(combination)
+}
+
+// Where each class leads from these nodes. One that's left out leads where `unnamed` does, and if
+// that's left out too, nowhere.
+pub fn Subsets.moves(self, from: NodeSet) -> Map<Class, NodeSet> {
+  var moves = Map<Class, NodeSet>(), by_group = Map<Size, NodeSet>()
+  for node in from.nodes() {
+    for exit in @exits[node] { by_group.get_or_insert(exit.group, NodeSet()).add(exit.to) }
+  }
+
+  on_any_field = by_group.get(any_field_group) else NodeSet()
+  for group, targets in by_group {
+    for class in @classes_of_group[group] {
+      moves.get_or_insert(class, on_any_field).add_all(targets)
+    }
+  }
+
+  moves
+}
+
+fn Subsets.after_skips(self, nodes: NodeSet) -> NodeSet {
+  var found = nodes, pending = nodes.nodes()
+  while pending.pop() is some(node) {
+    for next in @skips[node] {
+      if found.add(next) { pending.push(next) }
+    }
+  }
+
+  found
+}

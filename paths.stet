@@ -1,0 +1,25 @@
+// The calls that work on paths themselves. Each takes any of the heap's paths, however they were
+// made. Results that permit the same are equal, and share one automaton.
+part of livegc
+
+// Permits just what `a` or `b` does.
+pub fn Heap.either(edit self, a: Paths, b: Paths) -> Paths fails Error {
+  claim if succeeds { @has_gained(result, old self) } else { identical(self, old self) }
+
+  @add_graph(Graph.either(@automata, a, b))
+}
+
+fn Heap.add_graph(edit self, graph: Graph) -> Paths fails Error {
+  claim if succeeds { @has_gained(result, old self) } else { identical(self, old self) }
+
+  paths = @automata.add_machine(smallest_machine(graph))
+  proof if (old self).is_valid() { stays_valid((old self).snapshot(), @snapshot()) }
+  paths
+}
+
+// The heap owns the paths and is still valid, and nothing but its automata has changed.
+spec fn Heap.has_gained(self, paths: Paths, earlier: Heap) -> Bool {
+  @owns_paths(paths)
+    and (@is_valid() or not earlier.is_valid())
+    and identical(self, Heap { ..earlier, automata: @automata })
+}

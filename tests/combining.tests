@@ -1,0 +1,40 @@
+import livegc { Heap, Label, Paths, Transition }
+import ./lists { Lists, head, tail }
+
+test "either keeps what one or the other needs" {
+  var heap = Heap()
+  lists = Lists(edit heap)
+  spine = heap.add_automaton([Transition(5, :field(lists.cons, tail), 5)]).paths(5)
+  paths = heap.either(lists.first_item, spine)
+  expect paths == heap.either(lists.spine, lists.first_item)
+
+  _ = heap.add_root(lists.make(edit heap, 1000), paths)
+  report = heap.collect()
+  expect (report.kept.objects, report.extra.objects) == (1001, 999)
+}
+
+test "either gives the ready-made paths where those permit the same" {
+  var heap = Heap()
+  lists = Lists(edit heap)
+  ready_made = each(Paths.nothing(), Paths.object_only(), Paths.everything())
+  expect heap.either(ready_made, Paths.nothing()) == ready_made
+
+  round_trip = heap.add_automaton([Transition(0, :anything, 7), Transition(7, :anything, 0)])
+  expect heap.either(lists.even_items, round_trip.paths(7)) == Paths.everything()
+  expect heap.either(round_trip.paths(3), round_trip.paths(4)) == Paths.object_only()
+}
+
+// Follows any number of tails, and the head of every nth cell.
+fn every_nth(edit heap: Heap, lists: Lists, n: Int) -> Paths {
+  tails = List.filled_by(n, state => Transition(state, :field(lists.cons, tail), (state + 1) % n))
+  heap.add_automaton(tails + [Transition(0, :field(lists.cons, head), n)]).paths()
+}
+
+test "only the result's smallest automaton has to fit in a mask" {
+  var heap = Heap()
+  lists = Lists(edit heap)
+  (fifth, seventh) = (every_nth(edit heap, lists, 5), every_nth(edit heap, lists, 7))
+  expect heap.either(fifth, seventh) fails :too_large
+  expect heap.either(fifth, every_nth(edit heap, lists, 30)) == heap.either(fifth, fifth)
+  expect heap.either(every_nth(edit heap, lists, 31), lists.spine) succeeds
+}
