@@ -9,6 +9,21 @@ pub fn Heap.either(edit self, a: Paths, b: Paths) -> Paths fails Error {
   @add_graph(Graph.either(@automata, a, b))
 }
 
+// Permits the object itself, and each of the label's fields followed by each of the paths in
+// `rest`.
+pub fn Heap.through(edit self, label: Label, rest: Paths) -> Paths fails Error {
+  claim if succeeds { @has_gained(result, old self) } else { identical(self, old self) }
+
+  @add_graph(Graph.through(@automata, automata.fields_of(label, @shapes), rest))
+}
+
+// Permits what's left of the paths that begin with one of the label's fields, if any does.
+pub fn Heap.after(edit self, label: Label, paths: Paths) -> Paths fails Error {
+  claim if succeeds { @has_gained(result, old self) } else { identical(self, old self) }
+
+  @add_graph(Graph.of(@automata, @automata.after_label(paths, label, @shapes)))
+}
+
 fn Heap.add_graph(edit self, graph: Graph) -> Paths fails Error {
   claim if succeeds { @has_gained(result, old self) } else { identical(self, old self) }
 

@@ -258,11 +258,11 @@ fn add_edges(edit edges: List<Edge>, from: State, fields: [FieldId?], to: State)
   for each in fields { edges.push(Edge { from, field: each, to }) }
 }
 
-spec fn covers(fields: [FieldId?], field: Int) -> Bool {
+pub spec fn covers(fields: [FieldId?], field: Int) -> Bool {
   any each in fields { (each else field) == field }
 }
 
-fn fields_of(label: Label, known: Shapes) -> List<FieldId?> fails Error {
+pub fn fields_of(label: Label, known: Shapes) -> List<FieldId?> fails Error {
   claim if succeeds {
     every field: Int { label.names(field, known) == covers(result, field) }
   }
@@ -301,6 +301,27 @@ pub fn Automata.after(self, paths: Paths, field: FieldId) -> Paths? {
   states = targets(machine.edges_on(any_field_key), paths.states)
     | targets(machine.edges_on(field), paths.states)
   if states == 0 { none } else { Paths { ..paths, states } }
+}
+
+// What's left of some paths once any one of a label's fields has been followed.
+pub fn Automata.after_label(self, paths: Paths, label: Label, known: Shapes) -> Paths fails Error {
+  claim if succeeds {
+    result.automaton == paths.automaton and every to in 0..max_states {
+      result.is_in(to)
+        == any field: Int { label.names(field, known) and @may_lead(paths, field, to) }
+    }
+  }
+
+  var states: States = 0
+  for each in fields_of(label, known) {
+    if each is some(field) {
+      if @after(paths, field) is some(rest) { states |= rest.states }
+    } else {
+      states |= targets(@machines[paths.automaton].edges, paths.states)
+    }
+  }
+
+  Paths { ..paths, states }
 }
 
 // The states that these edges lead to, from any of `states`.

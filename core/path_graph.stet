@@ -33,6 +33,17 @@ pub fn Graph.either(all: Automata, a: Paths, b: Paths) -> Graph {
   graph
 }
 
+// A field that's none stands for any.
+pub fn Graph.through(all: Automata, fields: [FieldId?], rest: Paths) -> Graph {
+  var graph = Graph.of(all, rest)
+  start = graph.add_node()
+  for next in replace(edit graph.starts, [start]) {
+    for field in fields { graph.add_step(start, field.map(Fields.one), next) }
+  }
+
+  graph
+}
+
 pub fn Graph.add_node(edit self) -> Node {
   @node_count += 1
   @node_count - 1
@@ -43,7 +54,7 @@ pub fn Graph.add_step(edit self, from: Node, fields: Fields?, to: Node) {
 }
 
 // Copies in the paths' automaton, and returns the nodes where they start.
-pub fn Graph.add_paths(edit self, all: Automata, paths: Paths) -> List<Node> {
+fn Graph.add_paths(edit self, all: Automata, paths: Paths) -> List<Node> {
   machine = all.machines[paths.automaton]
   first = @node_count
   @node_count += machine.state_count

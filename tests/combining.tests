@@ -38,3 +38,47 @@ test "only the result's smallest automaton has to fit in a mask" {
   expect heap.either(fifth, every_nth(edit heap, lists, 30)) == heap.either(fifth, fifth)
   expect heap.either(every_nth(edit heap, lists, 31), lists.spine) succeeds
 }
+
+test "after takes a step off the paths that begin with it" {
+  var heap = Heap()
+  lists = Lists(edit heap)
+  even = heap.either(lists.even_items, Paths.nothing())
+  odd = heap.after(:field(lists.cons, tail), even)
+  expect odd != even and heap.after(:field(lists.cons, tail), odd) == even
+  expect heap.after(:field(lists.cons, head), even) == Paths.object_only()
+  expect heap.after(:field(lists.box, 0), even) == Paths.nothing()
+  expect heap.after(each(Label.anything, :every_field(lists.cons)), even) == odd
+  expect heap.after(:anything, each(Paths.nothing(), Paths.object_only())) == Paths.nothing()
+
+  root = heap.add_root(lists.make(edit heap, 3), even)
+  heap.advance(root, tail)
+  expect heap.either(Paths.nothing(), heap.paths_of(root)) == odd
+}
+
+test "through puts a step before some paths" {
+  var heap = Heap()
+  lists = Lists(edit heap)
+  label: Label = :field(lists.cons, head)
+  expect heap.through(label, Paths.nothing()) == Paths.object_only()
+  expect heap.through(label, Paths.object_only()) == lists.first_item
+  expect heap.after(label, heap.through(label, lists.spine)) == lists.spine
+  expect heap.through(:anything, Paths.everything()) == Paths.everything()
+  expect heap.through(label, every_nth(edit heap, lists, 31)) fails :too_large
+}
+
+test "a label without fields takes no step" {
+  var heap = Heap()
+  label: Label = :every_field(heap.add_record("Unit", []))
+  expect heap.through(label, Paths.everything()) == Paths.object_only()
+  expect heap.after(label, Paths.everything()) == Paths.nothing()
+}
+
+test "through and after refuse the labels that a transition would" {
+  var heap = Heap()
+  (box, vector) = (heap.add_record("Box", ["value"]), heap.add_array("Vec"))
+  paths = each(Paths.nothing(), Paths.everything())
+  expect heap.through(:field(box, 1), paths) fails :no_such_field("Box", 1)
+  expect heap.after(:field(box, -1), paths) fails :no_such_field("Box", -1)
+  expect heap.through(:field(vector, 0), paths) fails :array_item_in_label("Vec")
+  expect heap.after(:field(vector, 0), paths) fails :array_item_in_label("Vec")
+}
