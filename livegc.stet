@@ -12,6 +12,7 @@ import ./core/moving
 import ./core/outcome { is_collected, is_report_on }
 import ./core/path_graph { Graph }
 import ./core/reach
+import ./core/reading { read_graph }
 import ./core/report
 import ./core/roots { Roots }
 import ./core/shapes { Shapes }
@@ -32,6 +33,7 @@ pub type Root = roots.Root
 pub type Shape = shapes.Shape
 pub type State = automata.State
 pub type StateCount = automata.StateCount
+pub type TextProblem = errors.TextProblem
 pub type Transition = automata.Transition
 
 // What a field or a root holds.
@@ -80,7 +82,8 @@ pub fn Heap.new() -> Heap {
 // The bytes that all the objects take, including those that a collection would free.
 pub fn Heap.used_bytes(self) -> Int { @words.size * word.bytes }
 
-// Declares a kind of object with these fields, numbered from 0. The names are for error messages.
+// Declares a kind of object with these fields, numbered from 0. The names are for paths as text,
+// and for error messages.
 pub fn Heap.add_record(edit self, name: Str, fields: [Str]) -> Shape {
   claim if (old self).is_valid() { @is_valid() } by {
     stays_valid((old self).snapshot(), @snapshot())

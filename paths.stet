@@ -2,6 +2,13 @@
 // made. Results that permit the same are equal, and share one automaton.
 part of livegc
 
+// Turns text such as "Cons.tail* Cons.head" into paths. README.md has the notation.
+pub fn Heap.read_paths(edit self, text: Str) -> Paths fails Error {
+  claim if succeeds { @has_gained(result, old self) } else { identical(self, old self) }
+
+  @add_graph(read_graph(text, @shapes))
+}
+
 // Permits just what `a` or `b` does.
 pub fn Heap.either(edit self, a: Paths, b: Paths) -> Paths fails Error {
   claim if succeeds { @has_gained(result, old self) } else { identical(self, old self) }

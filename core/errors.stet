@@ -2,6 +2,7 @@ import ./word { max_states }
 
 // The most combinations of states that one call looks at.
 pub const max_combinations = 10_000
+pub const max_bracket_depth = 100
 
 // Why a heap refused a call. A call that fails has changed nothing.
 pub type Error =
@@ -17,6 +18,8 @@ pub type Error =
   | wrong_field_count(shape: Text, expected: Size, given: Size)
   | state_out_of_range(Int)
   | array_item_in_label(shape: Text)
+  // Text couldn't be read as paths. `at` counts bytes from 0.
+  | bad_text(at: Size, problem: TextProblem)
   // The result's smallest deterministic automaton has more states than fit in a mask.
   | too_large
   // The answer would take too long to work out.
@@ -38,8 +41,30 @@ pub Error is Shown {
         "an automaton's states go from 0 to {max_states - 1}, so it can't have a state {state}"
       :array_item_in_label(shape) =>
         "an automaton can't tell the items of the array {shape} apart: use :every_field"
+      :bad_text(at, problem) => "can't read the paths at byte {at}: {problem}"
       :too_large => "the paths are too large: they need an automaton of over {max_states} states"
-      :too_complex => "the paths are too complex: they have over {max_combinations.with_commas()} combinations of states"
+      :too_complex => "the paths are too complex: they have over {max_combinations} combinations "
+        + "of states, or brackets over {max_bracket_depth} deep"
+    }
+  }
+}
+
+pub type TextProblem =
+  | malformed(expected: Text)
+  | unknown_shape(Text)
+  | unknown_field(Text)
+  // The name fits two shapes, or two fields of its record.
+  | ambiguous_name(Text)
+  | array_item(shape: Text)
+
+pub TextProblem is Shown {
+  fn text(self) -> Text {
+    match self {
+      :malformed(expected) => "expected {expected}"
+      :unknown_shape(name) => "no shape is named {name}"
+      :unknown_field(name) => "there's no field {name}"
+      :ambiguous_name(name) => "{name} is declared more than once"
+      :array_item(shape) => "the items of the array {shape} can't be told apart: use ? for them all"
     }
   }
 }

@@ -53,6 +53,8 @@ pub fn Graph.add_step(edit self, from: Node, fields: Fields?, to: Node) {
   @steps.get_or_insert(fields, []).push(Arrow { from, to })
 }
 
+pub fn Graph.add_skip(edit self, from: Node, to: Node) { @skips.push(Arrow { from, to }) }
+
 // Copies in the paths' automaton, and returns the nodes where they start.
 fn Graph.add_paths(edit self, all: Automata, paths: Paths) -> List<Node> {
   machine = all.machines[paths.automaton]

@@ -37,6 +37,9 @@ pub type Shapes {
   pub readonly layouts: List<Layout>,
   names: List<Text>,
   pub readonly field_names: List<Text>,
+  // Nothing stops a name from being declared twice.
+  shapes_by_name: Map<Text, List<Shape>> = Map(),
+  fields_by_name: Map<(u32, Text), List<FieldId>> = Map(),
 }
   claim @field_names.size > root_field
   claim every layout in @layouts { layout.first_field + layout.field_ids <= @field_names.size }
@@ -51,7 +54,13 @@ pub type Shapes {
 pub fn Shapes.new() -> Shapes { Shapes { layouts: [], names: [], field_names: ["a root"] } }
 
 pub fn Shapes.add_record(edit self, name: Str, fields: [Str]) -> Shape {
-  @add(name, fields.map(field => "{name}.{field}"), is_array: false)
+  first_field = @field_names.size
+  shape = @add(name, fields.map(field => "{name}.{field}"), is_array: false)
+  for index, field in fields {
+    @fields_by_name.get_or_insert((shape.id, field), []).push(first_field + index)
+  }
+
+  shape
 }
 
 pub fn Shapes.add_array(edit self, name: Str) -> Shape {
@@ -64,6 +73,7 @@ fn Shapes.add(edit self, name: Str, take field_names: List<Text>, is_array: Bool
   shape = Shape { id: u32(@layouts.size) }
   @layouts.push(Layout { first_field: @field_names.size, field_ids: field_names.size, is_array })
   @names.push(name)
+  @shapes_by_name.get_or_insert(name, []).push(shape)
   @field_names.append(field_names)
   shape
 }
@@ -78,6 +88,12 @@ pub spec fn Shapes.fits(self, shape: Shape, size: Int) -> Bool {
 pub fn Shapes.layout(self, shape: Shape) -> Layout { @layouts[shape.id] }
 
 pub fn Shapes.name(self, shape: Shape) -> Str { @names[shape.id] }
+
+pub fn Shapes.shapes_named(self, name: Str) -> [Shape] { @shapes_by_name.get(name) else [] }
+
+pub fn Shapes.fields_named(self, record: Shape, name: Str) -> [FieldId] {
+  @fields_by_name.get((record.id, name)) else []
+}
 
 pub fn header_for(shape: Shape) -> u64 { word.header(shape.id) }
 

@@ -1,0 +1,143 @@
+// Reads paths from text. README.md says what each part means.
+//
+//   text     = "nothing" | pattern
+//   pattern  = sequence { "|" sequence }
+//   sequence = item { item }
+//   item     = ( step | "(" [ sequence { "|" sequence } ] ")" ) { "*" }
+//   step     = "?" | name "." ( "?" | name )
+import scan { Scanner }
+import ./errors { Error, max_bracket_depth }
+import ./node_set { Node }
+import ./path_graph { Fields, Graph }
+import ./shapes { Shapes }
+
+const name_bytes = ascii_set_where(c => c is 'a'..='z' | 'A'..='Z' | '0'..='9' | '_')
+
+type Item = step(Fields?) | group(alternatives: List<List<Item>>) | repeated(Item)
+
+type Reader { input: Scanner, known: read Shapes, graph: Graph = Graph {} }
+
+pub fn read_graph(text: Str, known: Shapes) -> Graph fails Error {
+  if text.trim() == "nothing" { return Graph {} }
+  var reader = Reader { input: scan.new(text), known }
+  (start, end) = (reader.graph.add_node(), reader.graph.add_node())
+  reader.graph.starts = [start]
+  reader.read_pattern(start, end)
+  if reader.input.skip_to_token() is not none { fail reader.expected("the end of the pattern") }
+  reader.graph
+}
+
+fn Reader.read_pattern(edit self, start: Node, end: Node) fails Error {
+  loop {
+    items = @read_sequence(0)
+    add_sequence(edit @graph, start, items, end)
+    if not @input.eat_token("|") { return }
+  }
+}
+
+// `depth` is the number of brackets that are open.
+fn Reader.read_sequence(edit self, depth: Int) -> List<Item> fails Error {
+  if not @is_at_item() { fail @expected("a step") }
+  var items = List<Item>()
+  while @is_at_item() {
+    item: Item = if @input.eat_token("(") { @read_group(depth + 1) } else { :step(@read_step()) }
+    var is_repeated = false
+    while @input.eat_token("*") { is_repeated = true }
+    items.push(if is_repeated { :repeated(item) } else { item })
+  }
+
+  items
+}
+
+fn Reader.read_group(edit self, depth: Int) -> Item fails Error {
+  if depth > max_bracket_depth { fail :too_complex }
+  if @input.eat_token(")") { return :group([[]]) }
+  var alternatives: List<List<Item>> = [@read_sequence(depth)]
+  while @input.eat_token("|") { alternatives.push(@read_sequence(depth)) }
+  if not @input.eat_token(")") { fail @expected("a step or a closing bracket") }
+  :group(alternatives)
+}
+
+fn Reader.read_step(edit self) -> Fields? fails Error {
+  if @input.eat_token("?") { return none }
+  (shape_at, shape_name) = (@position(), @read_name())
+  shape = match @known.shapes_named(shape_name) {
+    [] => fail :bad_text(shape_at, :unknown_shape(shape_name))
+    [only] => only
+    else => fail :bad_text(shape_at, :ambiguous_name(shape_name))
+  }
+
+  if not @input.eat_token(".") { fail @expected("a dot") }
+  layout = @known.layout(shape)
+  if @input.eat_token("?") {
+    return Fields { start: layout.first_field, end: layout.first_field + layout.field_ids }
+  }
+
+  (at, name) = (@position(), @read_name())
+  if layout.is_array { fail :bad_text(at, :array_item(shape_name)) }
+  match @known.fields_named(shape, name) {
+    [] => fail :bad_text(at, :unknown_field("{shape_name}.{name}"))
+    [only] => Fields.one(only)
+    else => fail :bad_text(at, :ambiguous_name("{shape_name}.{name}"))
+  }
+}
+
+fn Reader.read_name(edit self) -> Text fails Error {
+  start = @position()
+  var parts = List<Text>()
+
+  // A doubled quote ends one part and begins the next.
+  while @input.eat("\"") {
+    parts.push(@input.eat_until('"'))
+    if not @input.eat("\"") { fail :bad_text(start, :malformed("this quote to be closed")) }
+  }
+
+  if not parts.is_empty() { return parts.join("\"") }
+  name = @input.eat_word(name_bytes)
+  if name.is_empty() { fail @expected("a field's name or ?") }
+  name
+}
+
+fn Reader.is_at_item(edit self) -> Bool {
+  @input.skip_to_token() is some('(' | '?' | '"') or @is_at_word_before(".")
+}
+
+fn Reader.is_at_word_before(self, token: Str) -> Bool {
+  var ahead = @input
+  not ahead.eat_word(name_bytes).is_empty() and ahead.eat_token(token)
+}
+
+// Where the next token begins.
+fn Reader.position(edit self) -> Size {
+  _ = @input.skip_to_token()
+  @input.offset()
+}
+
+fn Reader.expected(edit self, what: Str) -> Error { :bad_text(@position(), :malformed(what)) }
+
+// No arrow that this adds leads to `start` or from `end`, unless they're one node, so alternatives
+// can share those two.
+fn add_sequence(edit graph: Graph, start: Node, items: [Item], end: Node) {
+  if items.is_empty() { graph.add_skip(start, end) }
+  var from = start
+  for at, item in items {
+    to = if at == items.size - 1 { end } else { graph.add_node() }
+    add_item(edit graph, from, item, to)
+    from = to
+  }
+}
+
+fn add_item(edit graph: Graph, start: Node, item: Item, end: Node) {
+  match item {
+    :step(fields) => graph.add_step(start, fields, end)
+    :group(alternatives) => for items in alternatives {
+      add_sequence(edit graph, start, items, end)
+    }
+    :repeated(body) => {
+      hub = graph.add_node()
+      graph.add_skip(start, hub)
+      add_item(edit graph, hub, body, hub)
+      graph.add_skip(hub, end)
+    }
+  }
+}
