@@ -53,6 +53,8 @@ pub type TextProblem =
   | malformed(expected: Text)
   | unknown_shape(Text)
   | unknown_field(Text)
+  | unknown_rule(Text)
+  | rule_defined_twice(Text)
   // The name fits two shapes, or two fields of its record.
   | ambiguous_name(Text)
   | array_item(shape: Text)
@@ -63,6 +65,8 @@ pub TextProblem is Shown {
       :malformed(expected) => "expected {expected}"
       :unknown_shape(name) => "no shape is named {name}"
       :unknown_field(name) => "there's no field {name}"
+      :unknown_rule(name) => "no rule is named {name}"
+      :rule_defined_twice(name) => "the rule {name} is defined twice"
       :ambiguous_name(name) => "{name} is declared more than once"
       :array_item(shape) => "the items of the array {shape} can't be told apart: use ? for them all"
     }

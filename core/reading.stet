@@ -1,7 +1,9 @@
 // Reads paths from text. README.md says what each part means.
 //
-//   text     = "nothing" | pattern
-//   pattern  = sequence { "|" sequence }
+//   text     = "nothing" | pattern | rule { ";" rule }
+//   rule     = word "=" pattern
+//   pattern  = branch { "|" branch }
+//   branch   = sequence [ word ] | word
 //   sequence = item { item }
 //   item     = ( step | "(" [ sequence { "|" sequence } ] ")" ) { "*" }
 //   step     = "?" | name "." ( "?" | name )
@@ -15,22 +17,66 @@ const name_bytes = ascii_set_where(c => c is 'a'..='z' | 'A'..='Z' | '0'..='9' |
 
 type Item = step(Fields?) | group(alternatives: List<List<Item>>) | repeated(Item)
 
-type Reader { input: Scanner, known: read Shapes, graph: Graph = Graph {} }
+data Rule { start: Node, first_mention: Size, is_defined: Bool = false }
+
+type Reader {
+  input: Scanner,
+  known: read Shapes,
+  graph: Graph = Graph {},
+  rules: Map<Text, Rule> = Map(),
+}
 
 pub fn read_graph(text: Str, known: Shapes) -> Graph fails Error {
   if text.trim() == "nothing" { return Graph {} }
   var reader = Reader { input: scan.new(text), known }
-  (start, end) = (reader.graph.add_node(), reader.graph.add_node())
-  reader.graph.starts = [start]
-  reader.read_pattern(start, end)
-  if reader.input.skip_to_token() is not none { fail reader.expected("the end of the pattern") }
+  reader.read_text()
   reader.graph
+}
+
+fn Reader.read_text(edit self) fails Error {
+  end = @graph.add_node()
+  if @is_at_word_before("=") {
+    @read_rule(end)
+    while @input.eat_token(";") { @read_rule(end) }
+    @graph.starts = [@rules.value_at(0).start]
+  } else {
+    start = @graph.add_node()
+    @read_pattern(start, end)
+    @graph.starts = [start]
+  }
+
+  if @input.skip_to_token() is not none { fail @expected("| or the end of the pattern") }
+  for name, rule in @rules {
+    if not rule.is_defined { fail :bad_text(rule.first_mention, :unknown_rule(name)) }
+  }
+}
+
+fn Reader.read_rule(edit self, end: Node) fails Error {
+  at = @position()
+  name = @read_rule_name() else fail @expected("a rule's name")
+  if not @input.eat_token("=") { fail @expected("an equals sign") }
+  if @rules[name].is_defined { fail :bad_text(at, :rule_defined_twice(name)) }
+  @rules[name].is_defined = true
+  @read_pattern(@rules[name].start, end)
+}
+
+// A rule gets its node when it's first mentioned, which may be before it's defined.
+fn Reader.read_rule_name(edit self) -> Text? {
+  (first_mention, name) = (@position(), @input.eat_word(name_bytes))
+  if name.is_empty() { return none }
+  if not @rules.has(name) {
+    @rules[name] = Rule { start: @graph.add_node(), first_mention }
+  }
+
+  name
 }
 
 fn Reader.read_pattern(edit self, start: Node, end: Node) fails Error {
   loop {
-    items = @read_sequence(0)
-    add_sequence(edit @graph, start, items, end)
+    items = if @is_at_item() { @read_sequence(0) } else { List<Item>() }
+    next = @read_rule_name().map(name => @rules[name].start)
+    if items.is_empty() and next is none { fail @expected("a step") }
+    add_sequence(edit @graph, start, items, next else end)
     if not @input.eat_token("|") { return }
   }
 }
@@ -61,13 +107,13 @@ fn Reader.read_group(edit self, depth: Int) -> Item fails Error {
 fn Reader.read_step(edit self) -> Fields? fails Error {
   if @input.eat_token("?") { return none }
   (shape_at, shape_name) = (@position(), @read_name())
+  if not @input.eat_token(".") { fail @expected("a dot") }
   shape = match @known.shapes_named(shape_name) {
     [] => fail :bad_text(shape_at, :unknown_shape(shape_name))
     [only] => only
     else => fail :bad_text(shape_at, :ambiguous_name(shape_name))
   }
 
-  if not @input.eat_token(".") { fail @expected("a dot") }
   layout = @known.layout(shape)
   if @input.eat_token("?") {
     return Fields { start: layout.first_field, end: layout.first_field + layout.field_ids }

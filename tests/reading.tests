@@ -1,5 +1,5 @@
-import livegc { Heap, Paths, Transition }
-import ./lists { Lists }
+import livegc { Amount, Heap, Paths, Transition }
+import ./lists { Lists, item_at }
 
 // The heap of Lists, with a record without fields and an array too.
 pub fn sample_heap() -> (Heap, Lists) {
@@ -20,18 +20,23 @@ fn are_equal(a: Str, b: Str) -> Bool {
 }
 
 test read_alone {
-  "?*"               => Paths.everything()
-  "?* Cons.head"     => Paths.everything()
-  "()"               => Paths.object_only()
-  "( )* (())"        => Paths.object_only()
-  "Unit.? Cons.head" => Paths.object_only()
-  "nothing"          => Paths.nothing()
-  " nothing\n"       => Paths.nothing()
+  "?*"                  => Paths.everything()
+  "?* Cons.head"        => Paths.everything()
+  "()"                  => Paths.object_only()
+  "( )* (())"           => Paths.object_only()
+  "Unit.? Cons.head"    => Paths.object_only()
+  "a = b; b = a"        => Paths.object_only()
+  "nothing = ? nothing" => Paths.everything()
+  "nothing"             => Paths.nothing()
+  " nothing\n"          => Paths.nothing()
 }
 
 test are_equal {
   "Cons.tail*", "(Cons.tail Cons.tail)*"                             => true
   "Cons.tail*", "\tCons . tail\r\n* * "                              => true
+  "Cons.tail*", "a = Cons.tail a"                                    => true
+  "Cons.tail*", "Cons=Cons.tail Cons;unused=?"                       => true
+  "Cons.head* Box.value | Vec.?", "0 = Cons.head* _ | Vec.?; _ = Box.value" => true
   "Cons.?", "Cons.tail|Cons.head"                                    => true
   "Cons.head Unit.?", "Cons.head"                                    => true
   "Vec.???Box.value", "Vec.? ? ? Box.?"                              => true
@@ -39,6 +44,22 @@ test are_equal {
   "Cons.head Cons.tail*", "(Cons.head Cons.tail)*"                   => false
   "Cons.head* | Cons.tail*", "Cons.head* Cons.tail*"                 => false
   "?", "Cons.? | Box.? | Vec.?"                                      => false
+}
+
+test "rules that keep every other item free the rest" {
+  var (heap, lists) = sample_heap()
+  paths = heap.read_paths("even = Cons.head | Cons.tail odd; odd = Cons.tail even")
+  expect paths == heap.read_paths("(Cons.tail Cons.tail)* Cons.head")
+  expect_even_items_kept(edit heap, lists, paths)
+}
+
+pub fn expect_even_items_kept(edit heap: Heap, lists: Lists, paths: Paths) {
+  root = heap.add_root(lists.make(edit heap, 1000), paths)
+  report = heap.collect()
+  expect report.kept.objects == 1500 and report.poisoned_links == 500
+  expect report.freed == Amount { objects: 500, bytes: 8000 } and report.extra == report.freed
+  expect item_at(heap, root, 0) == 0
+  expect item_at(heap, root, 1) fails :poisoned("Cons.head")
 }
 
 test "text agrees with hand-numbered and combined paths" {
@@ -89,6 +110,15 @@ test "malformed text is refused, at the byte where it goes wrong" {
     (`"Cons" tail`, 7),
     (`Cons."tail""`, 5),
     ("? é", 2),
+    ("a = a Cons.tail", 6),
+    ("a = (Cons.tail a)", 15),
+    ("a = ? a*", 7),
+    ("a = ; b = ?", 4),
+    ("a = ?;", 6),
+    ("a = ?; b ?", 9),
+    ("a = ? b = ?", 8),
+    ("?; a = ?", 1),
+    (`"a" = ?`, 4),
   )
 
   expect read_alone(text) fails :bad_text(at, :malformed(_)) and at == expected
@@ -101,6 +131,13 @@ test "a step has to name a record's field, or all of a shape's" {
   expect read_alone("Vec.0") fails :bad_text(4, :array_item("Vec"))
   expect read_alone("?* Tree.?") fails error
     and "{error}" == "can't read the paths at byte 3: no shape is named Tree"
+}
+
+test "a rule has to be defined just once" {
+  expect read_alone("a = Cons.tail b") fails :bad_text(14, :unknown_rule("b"))
+  expect read_alone("a = ?; unused = b") fails :bad_text(16, :unknown_rule("b"))
+  expect read_alone("? | nothing") fails :bad_text(4, :unknown_rule("nothing"))
+  expect read_alone("a = (); a = ?") fails :bad_text(8, :rule_defined_twice("a"))
 }
 
 test "a name that fits two shapes, or two fields of its record, is refused" {
