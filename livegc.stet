@@ -7,6 +7,7 @@ part laws, paths
 
 import ./core/automata { Automata, permits }
 import ./core/collector
+import ./core/covering
 import ./core/errors
 import ./core/moving
 import ./core/outcome { is_collected, is_report_on }
@@ -24,6 +25,7 @@ import ./core/word { Address, max_states }
 
 pub type Amount = report.Amount
 pub type Automaton = automata.Automaton
+pub type Coverage = covering.Coverage
 pub type Error = errors.Error
 pub type Label = automata.Label
 pub type Number = word.Number

@@ -31,6 +31,11 @@ pub fn Heap.after(edit self, label: Label, paths: Paths) -> Paths fails Error {
   @add_graph(Graph.of(@automata, @automata.after_label(paths, label, @shapes)))
 }
 
+// Whether `wide` permits all that `narrow` does, and if not, a shortest path that it misses.
+pub fn Heap.covers(self, wide: Paths, narrow: Paths) -> Coverage fails Error {
+  covering.coverage(@automata, wide, narrow, @shapes)
+}
+
 fn Heap.add_graph(edit self, graph: Graph) -> Paths fails Error {
   claim if succeeds { @has_gained(result, old self) } else { identical(self, old self) }
 

@@ -56,7 +56,7 @@ pub fn Graph.add_step(edit self, from: Node, fields: Fields?, to: Node) {
 pub fn Graph.add_skip(edit self, from: Node, to: Node) { @skips.push(Arrow { from, to }) }
 
 // Copies in the paths' automaton, and returns the nodes where they start.
-fn Graph.add_paths(edit self, all: Automata, paths: Paths) -> List<Node> {
+pub fn Graph.add_paths(edit self, all: Automata, paths: Paths) -> List<Node> {
   machine = all.machines[paths.automaton]
   first = @node_count
   @node_count += machine.state_count

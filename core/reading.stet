@@ -13,7 +13,7 @@ import ./node_set { Node }
 import ./path_graph { Fields, Graph }
 import ./shapes { Shapes }
 
-const name_bytes = ascii_set_where(c => c is 'a'..='z' | 'A'..='Z' | '0'..='9' | '_')
+pub const name_bytes = ascii_set_where(c => c is 'a'..='z' | 'A'..='Z' | '0'..='9' | '_')
 
 type Item = step(Fields?) | group(alternatives: List<List<Item>>) | repeated(Item)
 

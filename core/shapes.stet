@@ -89,6 +89,15 @@ pub fn Shapes.layout(self, shape: Shape) -> Layout { @layouts[shape.id] }
 
 pub fn Shapes.name(self, shape: Shape) -> Str { @names[shape.id] }
 
+pub fn Shapes.shape_with(self, field: FieldId) -> Shape {
+  Shape { id: u32(@layouts.partition_point(layout => layout.first_field <= field) - 1) }
+}
+
+// A field's name, without its record's name and the dot.
+pub fn Shapes.declared_name(self, record: Shape, field: FieldId) -> Str {
+  @field_names[field][@name(record).size + 1..]
+}
+
 pub fn Shapes.shapes_named(self, name: Str) -> [Shape] { @shapes_by_name.get(name) else [] }
 
 pub fn Shapes.fields_named(self, record: Shape, name: Str) -> [FieldId] {

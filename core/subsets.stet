@@ -13,6 +13,13 @@ pub const unnamed: Class = 0
 // Numbers a combination, in the order that they're met.
 pub type Combination = Size
 
+// Where each class leads. One that's left out leads where `unnamed` does, if anywhere.
+pub type Moves = Map<Class, NodeSet>
+
+pub fn move_on(moves: Moves, class: Class) -> read NodeSet? {
+  moves.get(class) else moves.get(unnamed)
+}
+
 // A step from some node. Steps that join the same pairs of nodes form a group.
 data Exit { group: Size, to: Node }
 
@@ -89,10 +96,8 @@ pub fn Subsets.nodes_of(self, combination: Combination) -> read NodeSet {
   @combinations.key_at(combination)
 }
 
-// Where each class leads from these nodes. One that's left out leads where `unnamed` does, and if
-// that's left out too, nowhere.
-pub fn Subsets.moves(self, from: NodeSet) -> Map<Class, NodeSet> {
-  var moves = Map<Class, NodeSet>(), by_group = Map<Size, NodeSet>()
+pub fn Subsets.moves(self, from: NodeSet) -> Moves {
+  var moves = Moves(), by_group = Map<Size, NodeSet>()
   for node in from.nodes() {
     for exit in @exits[node] { by_group.get_or_insert(exit.group, NodeSet()).add(exit.to) }
   }
