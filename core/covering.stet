@@ -13,8 +13,8 @@ pub type Coverage = covered | missed(path: Text)
 // A path, as the visit that it goes on from and its last step.
 data Trail { visit: Size, class: Class }
 
-// Where a path leads in each automaton. `narrow` leaves out the nodes that an earlier visit has
-// already compared with `wide`.
+// Where a path leads in each automaton. `narrow` leaves out the nodes that `wide` simulates, and
+// those that an earlier visit has compared with it.
 data Visit { wide: Combination, narrow: NodeSet, trail: Trail? }
 
 pub fn coverage(all: Automata, wide: Paths, narrow: Paths, known: Shapes) -> Coverage fails Error {
@@ -46,7 +46,7 @@ fn search(edit subsets: Subsets, wide: NodeSet, narrow: NodeSet) -> List<Class>?
       needed = move_on(narrow_moves, class) else continue
       offered = move_on(wide_moves, class) else return steps_of(trail, visits)
       next = subsets.arrive(offered)
-      edit seen = compared.get_or_insert(next, offered)
+      edit seen = compared.get_or_insert_by(next, () => copy subsets.nodes_of(next))
       fresh = needed.nodes().filter(node => seen.add(node))
       if not fresh.is_empty() {
         visits.push(Visit { wide: next, narrow: NodeSet.of(fresh), trail })

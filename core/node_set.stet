@@ -18,6 +18,18 @@ pub fn NodeSet.of(nodes: [Node]) -> NodeSet {
   set
 }
 
+pub fn NodeSet.of_mask(bits: u64) -> NodeSet {
+  require bits != 0
+
+  NodeSet { blocks: [Block { index: 0, bits }] }
+}
+
+// Only for a set of some of the first 64 nodes.
+pub fn NodeSet.mask(self) -> u64 {
+  [Block { index: 0, bits }] = @blocks else panic("the set doesn't fit in a mask")
+  bits
+}
+
 // Returns whether the node is new.
 pub fn NodeSet.add(edit self, node: Node) -> ignorable Bool {
   @add_block(Block { index: node / block_size, bits: u64(1) << (node % block_size) })

@@ -3,6 +3,7 @@ import ./errors { Error, max_combinations }
 import ./node_set { Node, NodeSet }
 import ./path_graph { Arrow, Fields, Graph }
 import ./shapes { FieldId }
+import ./simulation { Mask, filled_out, find_simulated }
 
 // Numbers a set of fields that the graph treats alike, so that thousands can be tried as one.
 pub type Class = Size
@@ -31,6 +32,8 @@ pub type Subsets {
   classes_of_group: List<List<Class>> = [[unnamed]],
   exits: List<List<Exit>>,
   skips: List<List<Node>>,
+  // What each node simulates, if the graph is small enough. Any two automata together are.
+  pub readonly simulated: List<Mask> = [],
   // The combinations so far, by their nodes before and after any skips.
   arrivals: Map<NodeSet, Combination> = Map(),
   combinations: Map<NodeSet, ()> = Map(),
@@ -44,6 +47,10 @@ pub fn Subsets.new(graph: Graph) -> Subsets {
 
   for skip in graph.skips { subsets.skips[skip.from].push(skip.to) }
   subsets.add_steps(graph.steps)
+  if graph.node_count <= simulation.max_nodes {
+    subsets.simulated = find_simulated(subsets.target_table(), graph.node_count)
+  }
+
   subsets
 }
 
@@ -81,8 +88,18 @@ fn Subsets.add_exits(edit self, group: Size, arrows: [Arrow]) {
   for arrow in Set.of(arrows) { @exits[arrow.from].push(Exit { group, to: arrow.to }) }
 }
 
+fn Subsets.target_table(self) -> List<List<Mask>> {
+  by_node = List.filled_by(@exits.size, node => @moves(@after_skips(NodeSet.of([node]))))
+  List.filled_by(@classes.size, class => by_node.map(moves => move_on(moves, class)?.mask() else 0))
+}
+
 // The combination that the graph is in once it has got to these nodes.
 pub fn Subsets.arrive(edit self, nodes: NodeSet) -> ignorable Combination fails Error {
+  if @simulated.is_empty() { return @number(nodes) }
+  @number(NodeSet.of_mask(filled_out(nodes.mask(), @simulated)))
+}
+
+fn Subsets.number(edit self, nodes: NodeSet) -> Combination fails Error {
   if @arrivals.get(nodes) is some(known) { return known }
   if @arrivals.size == max_combinations { fail :too_complex }
   combination = @combinations.position_or_insert(@after_skips(nodes), ())

@@ -82,3 +82,21 @@ test "through and after refuse the labels that a transition would" {
   expect heap.through(:field(vector, 0), paths) fails :array_item_in_label("Vec")
   expect heap.after(:field(vector, 0), paths) fails :array_item_in_label("Vec")
 }
+
+// Follows any field, but at most `limit` in a row that aren't `refill`. That takes `limit` + 1
+// states, though it can be in any combination of them.
+pub fn refilled_by(edit heap: Heap, refill: Label, limit: Size) -> Paths {
+  steps = List.filled_by(limit, state => Transition(state, :anything, state + 1))
+  refills = List.filled_by(limit + 1, state => Transition(state, refill, 0))
+  heap.add_automaton(steps + refills).paths()
+}
+
+test "paths that are already in their one form are never too complex" {
+  var heap = Heap()
+  label: Label = :field(Lists(edit heap).cons, head)
+  (long, short) = (refilled_by(edit heap, label, 31), refilled_by(edit heap, label, 30))
+  expect heap.either(short, long) == long
+  expect heap.after(label, heap.through(label, short)) == short
+  expect heap.covers(long, short) == :covered
+  expect heap.covers(short, long) == :missed("Cons.tail ".repeat(30) + "Cons.tail")
+}
