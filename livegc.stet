@@ -22,6 +22,7 @@ import ./core/snapshot { Snapshot, grows_valid, stays_valid }
 import ./core/walking
 import ./core/well_formed
 import ./core/word { Address, max_states }
+import ./core/writing { write_graph }
 
 pub type Amount = report.Amount
 pub type Automaton = automata.Automaton

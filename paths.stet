@@ -9,6 +9,11 @@ pub fn Heap.read_paths(edit self, text: Str) -> Paths fails Error {
   @add_graph(read_graph(text, @shapes))
 }
 
+// Returns text that reads back as the same paths, in any heap that declares the same shapes.
+pub fn Heap.write_paths(self, paths: Paths) -> Text fails Error {
+  write_graph(Graph.of(@automata, paths), @shapes)
+}
+
 // Permits just what `a` or `b` does.
 pub fn Heap.either(edit self, a: Paths, b: Paths) -> Paths fails Error {
   claim if succeeds { @has_gained(result, old self) } else { identical(self, old self) }

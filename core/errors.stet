@@ -20,6 +20,8 @@ pub type Error =
   | array_item_in_label(shape: Text)
   // Text couldn't be read as paths. `at` counts bytes from 0.
   | bad_text(at: Size, problem: TextProblem)
+  // Writing the paths takes a name that fits two shapes, or two fields of its record.
+  | ambiguous_name(Text)
   // The result's smallest deterministic automaton has more states than fit in a mask.
   | too_large
   // The answer would take too long to work out.
@@ -42,6 +44,7 @@ pub Error is Shown {
       :array_item_in_label(shape) =>
         "an automaton can't tell the items of the array {shape} apart: use :every_field"
       :bad_text(at, problem) => "can't read the paths at byte {at}: {problem}"
+      :ambiguous_name(name) => "can't write the paths: {name} is declared more than once"
       :too_large => "the paths are too large: they need an automaton of over {max_states} states"
       :too_complex => "the paths are too complex: they have over {max_combinations} combinations "
         + "of states, or brackets over {max_bracket_depth} deep"

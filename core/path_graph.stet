@@ -1,6 +1,6 @@
 // Paths on their way to an automaton. Unlike a Machine, a graph can have any number of nodes, and
 // can skip from one to another without following a field. As in a Machine, every node accepts.
-import ./automata { Automata, Paths, only }
+import ./automata { Automata, Machine, Paths, only }
 import ./node_set { Node }
 import ./shapes { FieldId }
 
@@ -55,15 +55,21 @@ pub fn Graph.add_step(edit self, from: Node, fields: Fields?, to: Node) {
 
 pub fn Graph.add_skip(edit self, from: Node, to: Node) { @skips.push(Arrow { from, to }) }
 
-// Copies in the paths' automaton, and returns the nodes where they start.
-pub fn Graph.add_paths(edit self, all: Automata, paths: Paths) -> List<Node> {
-  machine = all.machines[paths.automaton]
+// Adds a node for each state, in order, and returns the first.
+pub fn Graph.add_machine(edit self, machine: Machine) -> ignorable Node {
   first = @node_count
   @node_count += machine.state_count
   for edge in machine.edges {
     @add_step(first + edge.from, edge.field.map(Fields.one), first + edge.to)
   }
 
+  first
+}
+
+// Copies in the paths' automaton, and returns the nodes where they start.
+pub fn Graph.add_paths(edit self, all: Automata, paths: Paths) -> List<Node> {
+  machine = all.machines[paths.automaton]
+  first = @add_machine(machine)
   var starts = List<Node>()
   for state in 0..machine.state_count {
     if (paths.states & only(state)) != 0 { starts.push(first + state) }
