@@ -50,3 +50,17 @@ test "the laws hold of a ring that a collection moves" (a: List<Bool>, b: List<B
   // They would also hold if no path was ever read.
   expect read_in_both(heap, heap, root, [1, 1, 1]) is not none
 }
+
+test "equal results share one automaton, and a refused call adds none" {
+  var heap = Heap()
+  cons = heap.add_record("Cons", ["head", "tail"])
+  spine = heap.read_paths("(Cons.tail Cons.tail)*")
+  machines = copy heap.automata.machines
+  expect machines.map(machine => machine.state_count) == [1, 1, 1]
+
+  expect heap.read_paths("a = Cons.tail a") == spine
+  expect heap.either(spine, Paths.object_only()) == spine
+  expect heap.after(:anything, spine) == spine and heap.through(:field(cons, 1), spine) == spine
+  expect heap.read_paths("?".repeat(32)) fails :too_large
+  expect heap.automata.machines == machines
+}
