@@ -4,7 +4,7 @@ import ./errors { Error }
 import ./node_set { NodeSet }
 import ./path_graph { Graph }
 import ./shapes { FieldId, Shapes, root_field }
-import ./subsets { Class, Combination, Subsets, move_on, unnamed }
+import ./subsets { Class, Combination, Subsets, unnamed }
 import ./writing { step_text }
 
 // A missed path is as short as any, and is for a person to read, as in "Cons.tail Cons.head".
@@ -43,8 +43,8 @@ fn search(edit subsets: Subsets, wide: NodeSet, narrow: NodeSet) -> List<Class>?
     narrow_moves = subsets.moves(visits[at].narrow)
     for class in classes {
       trail = Trail { visit: at, class }
-      needed = move_on(narrow_moves, class) else continue
-      offered = move_on(wide_moves, class) else return steps_of(trail, visits)
+      needed = subsets.target(narrow_moves, class) else continue
+      offered = subsets.target(wide_moves, class) else return steps_of(trail, visits)
       next = subsets.arrive(offered)
       edit seen = compared.get_or_insert_by(next, () => copy subsets.nodes_of(next))
       fresh = needed.nodes().filter(node => seen.add(node))

@@ -36,8 +36,14 @@ pub fn NodeSet.add(edit self, node: Node) -> ignorable Bool {
 }
 
 pub fn NodeSet.add_all(edit self, other: NodeSet) {
-  for block in other.blocks { _ = @add_block(block) }
+  if @blocks.is_empty() {
+    @blocks = other.blocks
+  } else {
+    for block in other.blocks { _ = @add_block(block) }
+  }
 }
+
+pub fn NodeSet.word_count(self) -> Size { @blocks.size }
 
 // Returns whether any of its nodes is new.
 fn NodeSet.add_block(edit self, added: Block) -> Bool {

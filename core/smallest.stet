@@ -39,7 +39,10 @@ fn explore(edit subsets: Subsets) -> List<Row> fails Error {
   var rows = List<Row>()
   while rows.size < subsets.count() {
     moves = subsets.moves(subsets.nodes_of(rows.size))
-    rows.push(moves.keys().sorted().map(class => Move { class, to: subsets.arrive(moves[class]) }))
+    rows.push(subsets.classes_in(moves).map(class => {
+      target = subsets.target(moves, class) else panic("a class that's named leads somewhere")
+      Move { class, to: subsets.arrive(target) }
+    }))
   }
 
   rows

@@ -14,22 +14,19 @@ pub const unnamed: Class = 0
 // Numbers a combination, in the order that they're met.
 pub type Combination = Size
 
-// Where each class leads. One that's left out leads where `unnamed` does, if anywhere.
-pub type Moves = Map<Class, NodeSet>
-
-pub fn move_on(moves: Moves, class: Class) -> read NodeSet? {
-  moves.get(class) else moves.get(unnamed)
-}
-
 // A step from some node. Steps that join the same pairs of nodes form a group.
 data Exit { group: Size, to: Node }
 
 const any_field_group = 0
 
+// Where each group's steps lead from some nodes.
+pub type Moves = Map<Size, NodeSet>
+
 pub type Subsets {
   // The fields of each class, in the order of their lowest. `unnamed` lists none.
   pub readonly classes: List<List<FieldId>> = [[]],
   classes_of_group: List<List<Class>> = [[unnamed]],
+  groups_of_class: List<List<Size>> = [[any_field_group]],
   exits: List<List<Exit>>,
   skips: List<List<Node>>,
   // What each node simulates, if the graph is small enough. Any two automata together are.
@@ -74,6 +71,7 @@ fn Subsets.add_steps(edit self, steps: Map<Fields?, List<Arrow>>) {
   for shared, fields in alike {
     for group in shared { @classes_of_group[group].push(@classes.size) }
     @classes.push(fields)
+    @groups_of_class.push([any_field_group] + shared)
   }
 }
 
@@ -90,7 +88,7 @@ fn Subsets.add_exits(edit self, group: Size, arrows: [Arrow]) {
 
 fn Subsets.target_table(self) -> List<List<Mask>> {
   by_node = List.filled_by(@exits.size, node => @moves(@after_skips(NodeSet.of([node]))))
-  List.filled_by(@classes.size, class => by_node.map(moves => move_on(moves, class)?.mask() else 0))
+  List.filled_by(@classes.size, class => by_node.map(moves => @target(moves, class)?.mask() else 0))
 }
 
 // The combination that the graph is in once it has got to these nodes.
@@ -114,19 +112,31 @@ pub fn Subsets.nodes_of(self, combination: Combination) -> read NodeSet {
 }
 
 pub fn Subsets.moves(self, from: NodeSet) -> Moves {
-  var moves = Moves(), by_group = Map<Size, NodeSet>()
+  var moves = Moves()
   for node in from.nodes() {
-    for exit in @exits[node] { by_group.get_or_insert(exit.group, NodeSet()).add(exit.to) }
-  }
-
-  on_any_field = by_group.get(any_field_group) else NodeSet()
-  for group, targets in by_group {
-    for class in @classes_of_group[group] {
-      moves.get_or_insert(class, on_any_field).add_all(targets)
-    }
+    for exit in @exits[node] { moves.get_or_insert(exit.group, NodeSet()).add(exit.to) }
   }
 
   moves
+}
+
+// The classes that these moves name, in order. Any other leads where `unnamed` does.
+pub fn Subsets.classes_in(self, moves: Moves) -> List<Class> {
+  var classes = List<Class>()
+  for group, _ in moves { classes.extend(@classes_of_group[group]) }
+  classes.sort()
+  classes.dedup()
+  classes
+}
+
+// Where a class leads, if anywhere. A list of these for all classes might not fit in memory.
+pub fn Subsets.target(self, moves: Moves, class: Class) -> NodeSet? {
+  var target = NodeSet()
+  for group in @groups_of_class[class] {
+    if moves.get(group) is some(nodes) { target.add_all(nodes) }
+  }
+
+  if target.word_count() == 0 { none } else { target }
 }
 
 fn Subsets.after_skips(self, nodes: NodeSet) -> NodeSet {
