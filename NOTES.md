@@ -1,6 +1,10 @@
 # Notes
 
 ## Open questions
+- **May a call be too complex before it has met 10,000 combinations of states?** A long text can make
+  each one so large that counting to 10,000 takes minutes and over 10 GB. Decided: yes, since no call
+  may hang or crash. It's refused once it has done the work of 10,000 combinations with 10,000 states
+  or moves each, which takes a few seconds. Only paths with many thousands of steps can get there.
 - **Does `Cons.head Unit.?` permit `Cons.head`, if Unit has no fields?** No path gets to the end of
   that pattern. Decided: yes, since a program may stop anywhere, as it does in `a = Cons.tail a`.
 

@@ -37,11 +37,12 @@ fn search(edit subsets: Subsets, wide: NodeSet, narrow: NodeSet) -> List<Class>?
   var compared = Map<Combination, NodeSet>(), at = 0
 
   // The unnamed class comes last, since it may have no field that a person could look up.
-  classes = List<Class>.filled_by(subsets.classes.size - 1, index => index + 1) + [unnamed]
+  every_class = List<Class>.filled_by(subsets.classes.size - 1, index => index + 1) + [unnamed]
   while at < visits.size {
     wide_moves = subsets.moves(subsets.nodes_of(visits[at].wide))
     narrow_moves = subsets.moves(visits[at].narrow)
-    for class in classes {
+    classes = subsets.classes_in(narrow_moves)
+    for class in if classes.has(unnamed) { every_class } else { classes } {
       trail = Trail { visit: at, class }
       needed = subsets.target(narrow_moves, class) else continue
       offered = subsets.target(wide_moves, class) else return steps_of(trail, visits)

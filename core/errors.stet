@@ -46,8 +46,8 @@ pub Error is Shown {
       :bad_text(at, problem) => "can't read the paths at byte {at}: {problem}"
       :ambiguous_name(name) => "can't write the paths: {name} is declared more than once"
       :too_large => "the paths are too large: they need an automaton of over {max_states} states"
-      :too_complex => "the paths are too complex: they have over {max_combinations} combinations "
-        + "of states, or brackets over {max_bracket_depth} deep"
+      :too_complex => "the paths are too complex: they need more work than {max_combinations} "
+        + "combinations of states, or have brackets over {max_bracket_depth} deep"
     }
   }
 }

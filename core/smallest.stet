@@ -10,9 +10,10 @@ import ./automata { Edge, Machine, State, StateCount }
 import ./errors { Error }
 import ./node_set { NodeSet }
 import ./path_graph { Graph }
-import ./subsets { Class, Subsets, unnamed }
+import ./subsets { Subsets, unnamed }
 
-data Move { class: Class, to: Size }
+// There can be millions of these, so they're kept small.
+data Move { class: u32, to: u32 }
 
 // The moves from a combination or a state, in the order of their classes.
 type Row = List<Move>
@@ -41,7 +42,7 @@ fn explore(edit subsets: Subsets) -> List<Row> fails Error {
     moves = subsets.moves(subsets.nodes_of(rows.size))
     rows.push(subsets.classes_in(moves).map(class => {
       target = subsets.target(moves, class) else panic("a class that's named leads somewhere")
-      Move { class, to: subsets.arrive(target) }
+      Move { class: u32(class), to: u32(subsets.arrive(target)) }
     }))
   }
 
@@ -68,7 +69,7 @@ fn in_states(row: Row, states: [State]) -> Row {
   var moves = Row(), implied: State? = none
   for move in row {
     to = states[move.to]
-    if implied != to { moves.push(Move { ..move, to }) }
+    if implied != to { moves.push(Move { ..move, to: u32(to) }) }
     if move.class == unnamed { implied = to }
   }
 

@@ -22,6 +22,12 @@ const any_field_group = 0
 // Where each group's steps lead from some nodes.
 pub type Moves = Map<Size, NodeSet>
 
+// A long text can make each combination so large, or give it so many moves, that it would take
+// minutes and gigabytes to count 10,000. So the work is limited too, to that of 10,000 combinations
+// with 10,000 nodes or moves each. Reading an arrow or a word of a set costs 1.
+const max_work = max_combinations * max_combinations * node_or_move_cost
+const node_or_move_cost = 16
+
 pub type Subsets {
   // The fields of each class, in the order of their lowest. `unnamed` lists none.
   pub readonly classes: List<List<FieldId>> = [[]],
@@ -34,6 +40,7 @@ pub type Subsets {
   // The combinations so far, by their nodes before and after any skips.
   arrivals: Map<NodeSet, Combination> = Map(),
   combinations: Map<NodeSet, ()> = Map(),
+  work: Int = 0,
 }
 
 pub fn Subsets.new(graph: Graph) -> Subsets {
@@ -86,7 +93,7 @@ fn Subsets.add_exits(edit self, group: Size, arrows: [Arrow]) {
   for arrow in Set.of(arrows) { @exits[arrow.from].push(Exit { group, to: arrow.to }) }
 }
 
-fn Subsets.target_table(self) -> List<List<Mask>> {
+fn Subsets.target_table(edit self) -> List<List<Mask>> {
   by_node = List.filled_by(@exits.size, node => @moves(@after_skips(NodeSet.of([node]))))
   List.filled_by(@classes.size, class => by_node.map(moves => @target(moves, class)?.mask() else 0))
 }
@@ -98,9 +105,14 @@ pub fn Subsets.arrive(edit self, nodes: NodeSet) -> ignorable Combination fails 
 }
 
 fn Subsets.number(edit self, nodes: NodeSet) -> Combination fails Error {
+  @work += node_or_move_cost + nodes.word_count()
+  if @work > max_work { fail :too_complex }
   if @arrivals.get(nodes) is some(known) { return known }
   if @arrivals.size == max_combinations { fail :too_complex }
-  combination = @combinations.position_or_insert(@after_skips(nodes), ())
+
+  reached = @after_skips(nodes)
+  @work += reached.nodes().sum(node => node_or_move_cost + @skips[node].size)
+  combination = @combinations.position_or_insert(reached, ())
   @arrivals[nodes] = combination
   combination
 }
@@ -111,9 +123,10 @@ pub fn Subsets.nodes_of(self, combination: Combination) -> read NodeSet {
   @combinations.key_at(combination)
 }
 
-pub fn Subsets.moves(self, from: NodeSet) -> Moves {
+pub fn Subsets.moves(edit self, from: NodeSet) -> Moves {
   var moves = Moves()
   for node in from.nodes() {
+    @work += @exits[node].size
     for exit in @exits[node] { moves.get_or_insert(exit.group, NodeSet()).add(exit.to) }
   }
 
