@@ -155,6 +155,7 @@ pub spec fn permits(
 // since a transition on a record without fields adds states but no edge.
 pub type Automata { pub readonly machines: List<Machine>, ids: Map<Machine, Size> }
   claim every machine, id in @ids { @machines.get(id) == machine }
+  claim every id, machine in @machines { @ids.get(machine) == id }
   claim @machines.size >= 2
   claim @machines[plain_automaton].edges == [Edge { from: 0, field: none, to: 0 }]
   claim @machines[empty_automaton].edges.is_empty()
@@ -234,6 +235,8 @@ pub fn Automata.add_machine(edit self, machine: Machine?) -> Paths {
     result == Paths.nothing()
   }
 
+  claim if machine is some(added) and (old @machines).has(added) { @machines == old @machines }
+
   added = machine else return Paths.nothing()
   Paths { automaton: @intern(added), states: only(0) }
 }
@@ -312,16 +315,35 @@ pub fn Automata.after_label(self, paths: Paths, label: Label, known: Shapes) -> 
     }
   }
 
+  fields = fields_of(label, known)
   var states: States = 0
-  for each in fields_of(label, known) {
-    if each is some(field) {
-      if @after(paths, field) is some(rest) { states |= rest.states }
-    } else {
-      states |= targets(@machines[paths.automaton].edges, paths.states)
+  for done, each in fields {
+    invariant every to in 0..max_states {
+      has_state(states, to) == any field: Int {
+        covers(fields[..done], field) and @may_lead(paths, field, to)
+      }
     }
+
+    states |= @states_after(paths, each)
   }
 
   Paths { ..paths, states }
+}
+
+// A field that's none stands for any.
+fn Automata.states_after(self, paths: Paths, taken: FieldId?) -> States {
+  claim every to in 0..max_states {
+    has_state(result, to)
+      == any field: Int { (taken else field) == field and @may_lead(paths, field, to) }
+  }
+
+  if taken is some(field) { return @after(paths, field)?.states else 0 }
+  edges = @machines[paths.automaton].edges
+  prove every edge in edges {
+    @allows(paths.automaton, edge.from, edge.field else 0, edge.to)
+  }
+
+  targets(edges, paths.states)
 }
 
 // The states that these edges lead to, from any of `states`.
