@@ -29,11 +29,11 @@ type Reader {
 pub fn read_graph(text: Str, known: Shapes) -> Graph fails Error {
   if text.trim() == "nothing" { return Graph {} }
   var reader = Reader { input: scan.new(text), known }
-  reader.read_text()
+  reader.read_text() catch TooDeep(_) { fail :too_complex }
   reader.graph
 }
 
-fn Reader.read_text(edit self) fails Error {
+fn Reader.read_text(edit self) fails Error | TooDeep {
   end = @graph.add_node()
   if @is_at_word_before("=") {
     @read_rule(end)
@@ -51,7 +51,7 @@ fn Reader.read_text(edit self) fails Error {
   }
 }
 
-fn Reader.read_rule(edit self, end: Node) fails Error {
+fn Reader.read_rule(edit self, end: Node) fails Error | TooDeep {
   at = @position()
   name = @read_rule_name() else fail @expected("a rule's name")
   if not @input.eat_token("=") { fail @expected("an equals sign") }
@@ -71,9 +71,9 @@ fn Reader.read_rule_name(edit self) -> Text? {
   name
 }
 
-fn Reader.read_pattern(edit self, start: Node, end: Node) fails Error {
+fn Reader.read_pattern(edit self, start: Node, end: Node) fails Error | TooDeep {
   loop {
-    items = if @is_at_item() { @read_sequence(0) } else { List<Item>() }
+    items = if @is_at_item() { @read_sequence() } else { List<Item>() }
     next = @read_rule_name().map(name => @rules[name].start)
     if items.is_empty() and next is none { fail @expected("a step") }
     add_sequence(edit @graph, start, items, next else end)
@@ -81,12 +81,11 @@ fn Reader.read_pattern(edit self, start: Node, end: Node) fails Error {
   }
 }
 
-// `depth` is the number of brackets that are open.
-fn Reader.read_sequence(edit self, depth: Int) -> List<Item> fails Error {
+fn Reader.read_sequence(edit self) -> List<Item> fails Error | TooDeep {
   if not @is_at_item() { fail @expected("a step") }
   var items = List<Item>()
   while @is_at_item() {
-    item: Item = if @input.eat_token("(") { @read_group(depth + 1) } else { :step(@read_step()) }
+    item: Item = if @input.eat_token("(") { @read_group() } else { :step(@read_step()) }
     var is_repeated = false
     while @input.eat_token("*") { is_repeated = true }
     items.push(if is_repeated { :repeated(item) } else { item })
@@ -95,11 +94,12 @@ fn Reader.read_sequence(edit self, depth: Int) -> List<Item> fails Error {
   items
 }
 
-fn Reader.read_group(edit self, depth: Int) -> Item fails Error {
-  if depth > max_bracket_depth { fail :too_complex }
+fn Reader.read_group(edit self) -> Item fails Error | TooDeep {
+  max_depth max_bracket_depth
+
   if @input.eat_token(")") { return :group([[]]) }
-  var alternatives: List<List<Item>> = [@read_sequence(depth)]
-  while @input.eat_token("|") { alternatives.push(@read_sequence(depth)) }
+  var alternatives: List<List<Item>> = [@read_sequence()]
+  while @input.eat_token("|") { alternatives.push(@read_sequence()) }
   if not @input.eat_token(")") { fail @expected("a step or a closing bracket") }
   :group(alternatives)
 }
