@@ -1,7 +1,7 @@
 // Plays the runtime of a small language, whose program holds a list of photos in two variables:
 //
 //   size(head(album)); length(photos)
-import livegc { Heap, Root, Shape, Transition, Value }
+import livegc { Heap, Root, Shape, Value }
 
 const head = 0
 const tail = 1
@@ -13,10 +13,10 @@ fn main() {
 
   // A compiler's liveness analysis would work these out. `length` follows any number of tails, and
   // `head` follows one head.
-  counted = heap.add_automaton([Transition(0, :field(cons, tail), 0)])
-  first_only = heap.add_automaton([Transition(0, :field(cons, head), 1)])
-  photos = heap.add_root(list, counted.paths())
-  album = heap.add_root(list, first_only.paths())
+  counted = heap.read_paths("Cons.tail*")
+  first_only = heap.read_paths("Cons.head")
+  photos = heap.add_root(list, counted)
+  album = heap.add_root(list, first_only)
   Console.print("The first collection {heap.collect()}.")
 
   // Objects move in a collection, so links are read from the roots again.
