@@ -47,4 +47,5 @@ heap has no size limit. The owner has settled both as stated limits.
 - A rule that the result never uses is still checked.
 - A shape's name that's declared twice is ambiguous, even if only one of the two has the field.
 - `through` and `after` refuse the labels that a transition would, even when they're given nothing.
-- A missed path has `?` only for a field of a shape that's yet to be declared. It may have ambiguous names.
+- A missed path has a bare `?` only for a field of a shape that's yet to be declared. Its names may be
+  ambiguous.
