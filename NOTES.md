@@ -1,12 +1,11 @@
 # Notes
 
 ## Open questions
-- **May a call be too complex before it has met 10,000 combinations of states?** A long text can make
-  each one so large that counting to 10,000 takes minutes and over 10 GB. Decided: yes, since no call
-  may hang or crash. It's refused once it has done the work of 10,000 combinations with 10,000 states
-  or moves each, which takes a few seconds. Only paths with many thousands of steps can get there.
-- **Does `Cons.head Unit.?` permit `Cons.head`, if Unit has no fields?** No path gets to the end of
-  that pattern. Decided: yes, since a program may stop anywhere, as it does in `a = Cons.tail a`.
+- **How is a field written briefly if it has the name of one of the text's rules, such as `s0`?** At
+  the end of an alternative, the bare name would read back as the rule, against rule 9. Decided: just
+  there it's put in quotes, as in `s0 = "s0"`.
+- **Is a field's name alone a step if its record's name is declared twice?** The full step is refused
+  as ambiguous. Decided: yes, if no other field has that name. Such paths still can't be written.
 
 ## Rules that must always hold
 1. Every path that a root permits reads the same values after a collection as before it.
@@ -17,10 +16,12 @@
 6. The report says exactly how much more was freed than plain tracing would have freed.
 7. A call that's refused changes nothing.
 8. Paths that are read or combined permit exactly what README.md describes, never a path less or more.
-9. Writing paths and reading them back changes nothing that they permit.
+9. Writing paths, in full or briefly, and reading them back changes nothing that they permit.
 10. Results of reading and combining that permit the same are equal, to each other and to any such
     ready-made paths, and share one automaton. In one heap, paths that permit the same are written the same.
 11. No call that reads, combines, compares or writes paths hangs or crashes.
+12. A field's name alone permits just what its full step does.
+13. Every text that was accepted before fields could go by their own names means what it did.
 
 They suppose that links, roots, shapes and paths stay with their own heap. That isn't checked, and a
 heap has no size limit. The owner has settled both as stated limits.
@@ -42,7 +43,14 @@ heap has no size limit. The owner has settled both as stated limits.
 - A removed root's slot is reused but never released, so a collection takes some time for each root
   that the heap held at its peak.
 - `nothing` is special only as the whole text. Elsewhere it's a name like any other.
-- A `;` after the last rule is malformed, and so is a rule's name in quotes. `**` means the same as `*`.
+- A rule's name that ends an alternative outside brackets means the rule, even if a field has that
+  name too. Anywhere else, or in quotes, it means the field.
+- A name alone that fits nothing is an `:unknown_rule` where a rule's name could stand, and otherwise
+  an `:unknown_field`. A rule's name that's out of place, and that no field has, is malformed.
+- A `;` after the last rule is malformed. `**` means the same as `*`.
+- `Cons.head Unit.?` permits `Cons.head` even if Unit has no fields, since a program may stop anywhere.
+- A call is also too complex once it has done the work of 10,000 combinations with 10,000 states or
+  moves each, which takes a few seconds. Only paths with many thousands of steps can get there.
 - White space is ASCII's, and may also stand around a step's dot.
 - A rule that the result never uses is still checked.
 - A shape's name that's declared twice is ambiguous, even if only one of the two has the field.
