@@ -56,9 +56,10 @@ pub type TextProblem =
   | malformed(expected: Text)
   | unknown_shape(Text)
   | unknown_field(Text)
+  // The name stands where a rule's or a field's could, and is neither.
   | unknown_rule(Text)
   | rule_defined_twice(Text)
-  // The name fits two shapes, or two fields of its record.
+  // The name fits two shapes or two fields of its record, or it's alone and fits any two fields.
   | ambiguous_name(Text)
   | array_item(shape: Text)
 
@@ -68,7 +69,7 @@ pub TextProblem is Shown {
       :malformed(expected) => "expected {expected}"
       :unknown_shape(name) => "no shape is named {name}"
       :unknown_field(name) => "there's no field {name}"
-      :unknown_rule(name) => "no rule is named {name}"
+      :unknown_rule(name) => "no rule or field is named {name}"
       :rule_defined_twice(name) => "the rule {name} is defined twice"
       :ambiguous_name(name) => "{name} is declared more than once"
       :array_item(shape) => "the items of the array {shape} can't be told apart: use ? for them all"

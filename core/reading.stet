@@ -6,12 +6,14 @@
 //   branch   = sequence [ word ] | word
 //   sequence = item { item }
 //   item     = ( step | "(" [ sequence { "|" sequence } ] ")" ) { "*" }
-//   step     = "?" | name "." ( "?" | name )
+//   step     = "?" | name | name "." ( "?" | name )
+//
+// A word that ends a branch could be a rule or a step. It's the rule if the text defines one.
 import scan { Scanner }
 import ./errors { Error, max_bracket_depth }
 import ./node_set { Node }
 import ./path_graph { Fields, Graph }
-import ./shapes { Shapes }
+import ./shapes { FieldId, Shapes }
 
 pub const name_bytes = ascii_set_where(c => c is 'a'..='z' | 'A'..='Z' | '0'..='9' | '_')
 
@@ -24,6 +26,8 @@ type Reader {
   known: read Shapes,
   graph: Graph = Graph {},
   rules: Map<Text, Rule> = Map(),
+  // Includes the rules that are defined further on.
+  rule_names: Set<Text> = Set(),
 }
 
 pub fn read_graph(text: Str, known: Shapes) -> Graph fails Error {
@@ -36,6 +40,7 @@ pub fn read_graph(text: Str, known: Shapes) -> Graph fails Error {
 fn Reader.read_text(edit self) fails Error | TooDeep {
   end = @graph.add_node()
   if @is_at_word_before("=") {
+    @rule_names = find_rule_names(@input)
     @read_rule(end)
     while @input.eat_token(";") { @read_rule(end) }
     @graph.starts = [@rules.value_at(0).start]
@@ -49,6 +54,21 @@ fn Reader.read_text(edit self) fails Error | TooDeep {
   for name, rule in @rules {
     if not rule.is_defined { fail :bad_text(rule.first_mention, :unknown_rule(name)) }
   }
+}
+
+// The words that come before an equals sign, outside quotes.
+fn find_rule_names(take input: Scanner) -> Set<Text> {
+  var names = Set<Text>()
+  while not input.is_at_end() {
+    word = input.eat_word(name_bytes)
+    if not word.is_empty() {
+      if input.eat_token("=") { names.add(word) }
+    } else if input.next() == '"' {
+      _ = (input.eat_until('"'), input.next())
+    }
+  }
+
+  names
 }
 
 fn Reader.read_rule(edit self, end: Node) fails Error | TooDeep {
@@ -73,7 +93,7 @@ fn Reader.read_rule_name(edit self) -> Text? {
 
 fn Reader.read_pattern(edit self, start: Node, end: Node) fails Error | TooDeep {
   loop {
-    items = if @is_at_item() { @read_sequence() } else { List<Item>() }
+    items = @read_items(is_in_brackets: false)
     next = @read_rule_name().map(name => @rules[name].start)
     if items.is_empty() and next is none { fail @expected("a step") }
     add_sequence(edit @graph, start, items, next else end)
@@ -81,10 +101,9 @@ fn Reader.read_pattern(edit self, start: Node, end: Node) fails Error | TooDeep 
   }
 }
 
-fn Reader.read_sequence(edit self) -> List<Item> fails Error | TooDeep {
-  if not @is_at_item() { fail @expected("a step") }
+fn Reader.read_items(edit self, is_in_brackets: Bool) -> List<Item> fails Error | TooDeep {
   var items = List<Item>()
-  while @is_at_item() {
+  while @is_at_item(is_in_brackets) {
     item: Item = if @input.eat_token("(") { @read_group() } else { :step(@read_step()) }
     var is_repeated = false
     while @input.eat_token("*") { is_repeated = true }
@@ -98,16 +117,26 @@ fn Reader.read_group(edit self) -> Item fails Error | TooDeep {
   max_depth max_bracket_depth
 
   if @input.eat_token(")") { return :group([[]]) }
-  var alternatives: List<List<Item>> = [@read_sequence()]
-  while @input.eat_token("|") { alternatives.push(@read_sequence()) }
+  var alternatives = List<List<Item>>()
+  while alternatives.is_empty() or @input.eat_token("|") {
+    items = @read_items(is_in_brackets: true)
+    if items.is_empty() { fail @expected("a step") }
+    alternatives.push(items)
+  }
+
   if not @input.eat_token(")") { fail @expected("a step or a closing bracket") }
   :group(alternatives)
 }
 
 fn Reader.read_step(edit self) -> Fields? fails Error {
   if @input.eat_token("?") { return none }
-  (shape_at, shape_name) = (@position(), @read_name())
-  if not @input.eat_token(".") { fail @expected("a dot") }
+  (at, name) = (@position(), @read_name())
+  if @input.eat_token(".") { return @read_fields_of(name, at) }
+  only_field(@known.all_fields_named(name), name, at)
+}
+
+// Reads what follows a shape's name and its dot.
+fn Reader.read_fields_of(edit self, shape_name: Str, shape_at: Size) -> Fields fails Error {
   shape = match @known.shapes_named(shape_name) {
     [] => fail :bad_text(shape_at, :unknown_shape(shape_name))
     [only] => only
@@ -121,10 +150,14 @@ fn Reader.read_step(edit self) -> Fields? fails Error {
 
   (at, name) = (@position(), @read_name())
   if layout.is_array { fail :bad_text(at, :array_item(shape_name)) }
-  match @known.fields_named(shape, name) {
-    [] => fail :bad_text(at, :unknown_field("{shape_name}.{name}"))
+  only_field(@known.fields_named(shape, name), "{shape_name}.{name}", at)
+}
+
+fn only_field(fitting: [FieldId], name: Str, at: Size) -> Fields fails Error {
+  match fitting {
+    [] => fail :bad_text(at, :unknown_field(name))
     [only] => Fields.one(only)
-    else => fail :bad_text(at, :ambiguous_name("{shape_name}.{name}"))
+    else => fail :bad_text(at, :ambiguous_name(name))
   }
 }
 
@@ -144,8 +177,17 @@ fn Reader.read_name(edit self) -> Text fails Error {
   name
 }
 
-fn Reader.is_at_item(edit self) -> Bool {
-  @input.skip_to_token() is some('(' | '?' | '"') or @is_at_word_before(".")
+fn Reader.is_at_item(edit self, is_in_brackets: Bool) -> Bool {
+  if @input.skip_to_token() is some('(' | '?' | '"') { return true }
+  var ahead = copy @input
+  (word, next) = (ahead.eat_word(name_bytes), ahead.skip_to_token())
+  if word.is_empty() { return false }
+  if next == '.' { return true }
+
+  // If the word names both a rule and a field, or neither, its place decides.
+  (is_rule, is_field) = (@rule_names.has(word), not @known.all_fields_named(word).is_empty())
+  ends_branch = not is_in_brackets and next is none | some('|' | ';')
+  if is_rule == is_field { not ends_branch } else { is_field }
 }
 
 fn Reader.is_at_word_before(self, token: Str) -> Bool {

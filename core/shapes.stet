@@ -39,7 +39,8 @@ pub type Shapes {
   pub readonly field_names: List<Text>,
   // Nothing stops a name from being declared twice.
   shapes_by_name: Map<Text, List<Shape>> = Map(),
-  fields_by_name: Map<(u32, Text), List<FieldId>> = Map(),
+  // Each list is in the order of its ids. An array's items have no name.
+  fields_by_name: Map<Text, List<FieldId>> = Map(),
 }
   claim @field_names.size > root_field
   claim every layout in @layouts { layout.first_field + layout.field_ids <= @field_names.size }
@@ -57,7 +58,7 @@ pub fn Shapes.add_record(edit self, name: Str, fields: [Str]) -> Shape {
   first_field = @field_names.size
   shape = @add(name, fields.map(field => "{name}.{field}"), is_array: false)
   for index, field in fields {
-    @fields_by_name.get_or_insert((shape.id, field), []).push(first_field + index)
+    @fields_by_name.get_or_insert(field, []).push(first_field + index)
   }
 
   shape
@@ -100,8 +101,13 @@ pub fn Shapes.declared_name(self, record: Shape, field: FieldId) -> Str {
 
 pub fn Shapes.shapes_named(self, name: Str) -> [Shape] { @shapes_by_name.get(name) else [] }
 
+pub fn Shapes.all_fields_named(self, name: Str) -> [FieldId] { @fields_by_name.get(name) else [] }
+
 pub fn Shapes.fields_named(self, record: Shape, name: Str) -> [FieldId] {
-  @fields_by_name.get((record.id, name)) else []
+  (fields, layout) = (@all_fields_named(name), @layout(record))
+  start = fields.partition_point(field => field < layout.first_field)
+  end = fields.partition_point(field => field < layout.first_field + layout.field_ids)
+  fields[start..end]
 }
 
 pub fn header_for(shape: Shape) -> u64 { word.header(shape.id) }

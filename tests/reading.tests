@@ -107,7 +107,6 @@ test "malformed text is refused, at the byte where it goes wrong" {
     ("Cons.tail )", 10),
     ("* Cons.tail", 0),
     ("Cons. *", 6),
-    (`"Cons" tail`, 7),
     (`Cons."tail""`, 5),
     ("? é", 2),
     ("a = a Cons.tail", 6),
@@ -118,7 +117,7 @@ test "malformed text is refused, at the byte where it goes wrong" {
     ("a = ?; b ?", 9),
     ("a = ? b = ?", 8),
     ("?; a = ?", 1),
-    (`"a" = ?`, 4),
+    (`"head" = ?`, 7),
   )
 
   expect read_alone(text) fails :bad_text(at, :malformed(_)) and at == expected
