@@ -11,7 +11,13 @@ pub fn Heap.read_paths(edit self, text: Str) -> Paths fails Error {
 
 // Returns text that reads back as the same paths, in any heap that declares the same shapes.
 pub fn Heap.write_paths(self, paths: Paths) -> Text fails Error {
-  write_graph(Graph.of(@automata, paths), @shapes)
+  write_graph(Graph.of(@automata, paths), :full, @shapes)
+}
+
+// The same, but a field goes by its name alone if no other field has it. That's for people to read.
+// `write_paths` is better for saving, since a later shape may take the same field name.
+pub fn Heap.write_paths_briefly(self, paths: Paths) -> Text fails Error {
+  write_graph(Graph.of(@automata, paths), :brief, @shapes)
 }
 
 // Permits just what `a` or `b` does.

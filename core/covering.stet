@@ -29,7 +29,7 @@ pub fn coverage(all: Automata, wide: Paths, narrow: Paths, known: Shapes) -> Cov
     search(edit subsets, NodeSet.of(wide_starts), NodeSet.of(narrow_starts)) else return :covered
   spare = unnamed_field(subsets, known)
   fields = missed.map(class => subsets.classes[class].first() else spare)
-  :missed(fields.map(field => step_text(field, known)).join(" "))
+  :missed(fields.map(field => step_text(field, :full, known)).join(" "))
 }
 
 fn search(edit subsets: Subsets, wide: NodeSet, narrow: NodeSet) -> List<Class>? fails Error {

@@ -8,29 +8,45 @@ import ./simulation { Mask }
 import ./smallest { smallest_machine }
 import ./subsets { Subsets }
 
+// Brief text gives a field by its name alone, if no other field has that name.
+pub type Style = full | brief
+
 data FieldEdge { field: FieldId, to: State }
 
 // An alternative in a state's rule.
 data Branch { step: Text, to: State }
 
 // Writes a rule for each state of the smallest automaton, apart from one that has no way out.
-pub fn write_graph(graph: Graph, known: Shapes) -> Text fails Error {
+pub fn write_graph(graph: Graph, style: Style, known: Shapes) -> Text fails Error {
   machine = smallest_machine(graph) else return "nothing"
   if machine.edges.is_empty() { return "()" }
-  by_state = branches_by_state(machine, known)
-  var rules = List<Text>()
+  by_state = branches_by_state(machine, style, known)
+  var rule_names = Map<Int, Text>()
   for state, branches in by_state {
-    alternatives = branches.map(branch => {
-      if by_state[branch.to].is_empty() { branch.step } else { "{branch.step} s{branch.to}" }
-    })
-
-    if not alternatives.is_empty() { rules.push("s{state} = {alternatives.join(" | ")}") }
+    if not branches.is_empty() { rule_names[state] = "s{state}" }
   }
+
+  rules = rule_names.map((state, name) => {
+    alternatives = by_state[state].map(branch => branch_text(branch, rule_names))
+    "{name} = {alternatives.join(" | ")}"
+  })
 
   rules.join("; ")
 }
 
-fn branches_by_state(machine: Machine, known: Shapes) -> List<List<Branch>> fails Error {
+fn branch_text(branch: Branch, rule_names: Map<Int, Text>) -> Text {
+  if rule_names.get(branch.to) is some(next) { return "{branch.step} {next}" }
+
+  // Here a field's bare name would read back as the rule that has it too.
+  if rule_names.any((_, name) => name == branch.step) {
+    `"` + branch.step + `"`
+  } else {
+    branch.step
+  }
+}
+
+fn branches_by_state(machine: Machine, style: Style, known: Shapes) -> List<List<Branch>>
+    fails Error {
   var branches = List<List<Branch>>.filled(machine.state_count, [])
   var by_shape = Map<(State, Shape), List<FieldEdge>>()
   for edge in machine.edges {
@@ -38,13 +54,13 @@ fn branches_by_state(machine: Machine, known: Shapes) -> List<List<Branch>> fail
       key = (edge.from, known.shape_with(field))
       by_shape.get_or_insert(key, []).push(FieldEdge { field, to: edge.to })
     } else {
-      branches[edge.from].push(Branch { step: step_text(none, known), to: edge.to })
+      branches[edge.from].push(Branch { step: step_text(none, style, known), to: edge.to })
     }
   }
 
   covered = covered_states(machine)
   for (state, shape), edges in by_shape {
-    branches[state].append(shape_branches(shape, edges, covered, known))
+    branches[state].append(shape_branches(shape, edges, covered, style, known))
   }
 
   branches
@@ -58,8 +74,13 @@ fn covered_states(machine: Machine) -> List<Mask> {
 }
 
 // The branches for one state's edges on the fields of one shape.
-fn shape_branches(shape: Shape, edges: [FieldEdge], covered: [Mask], known: Shapes) -> List<Branch>
-    fails Error {
+fn shape_branches(
+  shape: Shape,
+  edges: [FieldEdge],
+  covered: [Mask],
+  style: Style,
+  known: Shapes,
+) -> List<Branch> fails Error {
   if known.shapes_named(known.name(shape)).size > 1 { fail :ambiguous_name(known.name(shape)) }
   var branches = List<Branch>(), rest = copy edges
 
@@ -74,7 +95,7 @@ fn shape_branches(shape: Shape, edges: [FieldEdge], covered: [Mask], known: Shap
 
   for edge in rest {
     if shares_name(shape, edge.field, known) { fail :ambiguous_name(known.field_names[edge.field]) }
-    branches.push(Branch { step: step_text(edge.field, known), to: edge.to })
+    branches.push(Branch { step: step_text(edge.field, style, known), to: edge.to })
   }
 
   branches
@@ -86,11 +107,13 @@ fn shares_name(shape: Shape, field: FieldId, known: Shapes) -> Bool {
 }
 
 // A field that's none stands for any.
-pub fn step_text(field: FieldId?, known: Shapes) -> Text {
+pub fn step_text(field: FieldId?, style: Style, known: Shapes) -> Text {
   id = field else return "?"
   shape = known.shape_with(id)
   if known.layout(shape).is_array { return every_field_text(shape, known) }
-  "{quoted(known.name(shape))}.{quoted(known.declared_name(shape, id))}"
+  name = known.declared_name(shape, id)
+  if style == :brief and known.all_fields_named(name).size == 1 { return quoted(name) }
+  "{quoted(known.name(shape))}.{quoted(name)}"
 }
 
 fn every_field_text(shape: Shape, known: Shapes) -> Text { "{quoted(known.name(shape))}.?" }
