@@ -10,20 +10,38 @@ const shape_names: List<Text> = ["Cons", "Box", "Vec", "Unit"]
 const fields =
   [(0, 0), (0, 1), (1, 0), (2, 0), (4, 0)].map(((kind, index)) => Field { kind, index })
 
-const field_texts: List<Text> = ["Cons.0", "Cons.1", "Box.0", "Vec.?", "?"]
+// Most of these can mean something else too: texts have the rules r0 to r2, and written ones s0 on.
+const field_names: List<Text> = ["0", "r0", "r1", "s0", "s1", "nothing", "Cons"]
 
-type Maker { rng: Rng, heap: Heap, shapes: List<Shape> }
+// `names` has the field names of the first two kinds. Box's may be one of Cons's.
+type Maker { rng: Rng, heap: Heap, shapes: List<Shape>, names: List<List<Text>> }
 
 fn Maker.new(seed: Int) -> Maker {
-  var heap = Heap()
+  var heap = Heap(), rng = random.new(seed), pool = copy field_names
+  rng.shuffle(edit pool)
+  (head, tail, value) = (pool[0], pool[1], pool[rng.below(5)])
   shapes: List<Shape> = [
-    heap.add_record("Cons", ["0", "1"]),
-    heap.add_record("Box", ["0"]),
+    heap.add_record("Cons", [head, tail]),
+    heap.add_record("Box", [value]),
     heap.add_array("Vec"),
     heap.add_record("Unit", []),
   ]
 
-  Maker { rng: random.new(seed), heap, shapes }
+  Maker { rng, heap, shapes, names: [[head, tail], [value]] }
+}
+
+fn Maker.full_text(self, field: Field) -> Text {
+  match field.kind {
+    0 | 1 => "{shape_names[field.kind]}.{@names[field.kind][field.index]}"
+    2 => "Vec.?"
+    else => "?"
+  }
+}
+
+// The field's name, if no other field has it.
+fn Maker.own_name(self, field: Field) -> Text? {
+  name = (try @names.get(field.kind))[field.index]
+  if @names.count(names => names.has(name)) == 1 { name } else { none }
 }
 
 fn Maker.step(edit self) -> Step {
@@ -52,23 +70,37 @@ fn Maker.items(edit self, depth: Int) -> List<Item> {
   })
 }
 
-fn sequence_text(items: [Item]) -> Text {
-  if items.is_empty() { "()" } else { items.map(item_text).join(" ") }
+fn Maker.sequence_text(edit self, items: [Item]) -> Text {
+  if items.is_empty() { "()" } else { items.map(item => @item_text(item)).join(" ") }
 }
 
-fn item_text(item: Item) -> Text {
+fn Maker.item_text(edit self, item: Item) -> Text {
   match item {
-    :step(Step { kind: some(kind), index: some(index) }) => "{shape_names[kind]}.{index}"
+    :step(Step { kind: some(kind), index: some(index) }) => @field_text(Field { kind, index })
     :step(Step { kind: some(kind), .. }) => "{shape_names[kind]}.?"
     :step(_) => "?"
-    :group(alternatives) => "({alternatives.map(items => sequence_text(items)).join("|")})"
-    :repeated(body) => "{item_text(body)}*"
+    :group(alternatives) => "({alternatives.map(items => @sequence_text(items)).join("|")})"
+    :repeated(body) => "{@item_text(body)}*"
   }
 }
 
-fn alternative_text(alternative: Alternative) -> Text {
-  rule = alternative.next_rule else return sequence_text(alternative.items)
-  "{alternative.items.map(item_text).join(" ")} r{rule}"
+// Any of the ways to spell the field.
+fn Maker.field_text(edit self, field: Field) -> Text {
+  name = @own_name(field) else return @full_text(field)
+  match @rng.below(4) {
+    0 => @full_text(field)
+    1 => "\"{name}\""
+    else => name
+  }
+}
+
+fn Maker.alternative_text(edit self, alternative: Alternative, rule_count: Int) -> Text {
+  var words = alternative.items.map(item => @item_text(item))
+  if alternative.next_rule is some(rule) { return "{words.join(" ")} r{rule}" }
+  last = words.pop() else return "()"
+  is_rule = List.filled_by(rule_count, rule => "r{rule}").has(last)
+  words.push(if is_rule { "\"{last}\"" } else { last })
+  words.join(" ")
 }
 
 fn Maker.from_text(edit self) -> (Recipe, Paths) {
@@ -80,7 +112,8 @@ fn Maker.from_text(edit self) -> (Recipe, Paths) {
       Alternative { items: @items(2), next_rule }
     })
 
-    texts.push("r{rule} = {alternatives.map(alternative_text).join(" | ")}")
+    spelled = alternatives.map(alternative => @alternative_text(alternative, count))
+    texts.push("r{rule} = {spelled.join(" | ")}")
     rules.push(alternatives)
   }
 
@@ -185,6 +218,7 @@ test "covers gives a shortest path that the model misses" (seed: Int) {
   var shorter = copy short_paths
   if maker.heap.covers(wide_paths, narrow_paths) is :missed(text) {
     steps = text.words().filter(step => step != "()")
+    field_texts = fields.map(field => maker.full_text(field))
     missed = steps.map(step => fields[field_texts.find(step) else panic("{step} isn't a field")])
     expect narrow.permits(missed, fields) and not wide.permits(missed, fields)
     shorter.retain(path => path.size < missed.size)
@@ -206,4 +240,22 @@ test "paths that permit the same are equal, and are written the same" (seed: Int
   expect both == heap.either(b, back)
   expect (both == back) == is_covered
   expect (heap.write_paths(both) == heap.write_paths(a)) == is_covered
+}
+
+test "brief text is the full text less some records' names, and reads back the same" (seed: Int) {
+  var maker = Maker(seed)
+  paths = maker.sample().1
+  (full, brief) = (maker.heap.write_paths(paths), maker.heap.write_paths_briefly(paths))
+  expect maker.heap.read_paths(brief) == maker.heap.either(paths, Paths.nothing())
+
+  words = full.replace(";", " ;").words().map(word => copy word)
+  rules = full.split(';').filter_map(rule => rule.words().first())
+  expected = List.filled_by(words.size, at => {
+    field = fields.first_where(field => maker.full_text(field) == words[at]) else return words[at]
+    name = maker.own_name(field) else return words[at]
+    is_last = at == words.size - 1 or words[at + 1] is "|" | ";"
+    if is_last and rules.has(name) { "\"{name}\"" } else { name }
+  })
+
+  expect brief == expected.join(" ").replace(" ;", ";")
 }
