@@ -16,6 +16,7 @@ fn main() {
     :too_complex,
   )
   use_a_wide_choice()
+  use_many_names_alone()
 
   // Each of these takes a few seconds at most. Without a limit on work, some would take minutes.
   large = heap_with(100_000)
@@ -27,6 +28,8 @@ fn main() {
   read_within(30s, "large combinations", large, "(?|())".repeat(300_000), :too_complex)
   steps = List.filled_by(100_000, at => "Wide.{at} Wide.?")
   read_within(30s, "many moves", large, "Wide.?* {steps.join(" ")}", :too_complex)
+  read_within(30s, "many names alone", large, "tail ".repeat(1_000_000), :too_complex)
+  read_within(30s, "a common name", large, "a", :bad_text(0, :ambiguous_name("a")))
 }
 
 // It has this many small records, and one with this many fields.
@@ -44,13 +47,16 @@ fn choice(count: Size, alternative: fn(Int) -> Text) -> Text {
 }
 
 fn read_within(time: Duration, name: Str, heap: Heap, text: Str, expected: Error?) {
-  limits = tasks.Limits { cpu: :total(time), memory: 2 << 30 }
-  found = tasks.isolated(limits: limits, () => refusal(heap, text)) catch tasks.StopReport(report) {
-    Log.line("{name}: {report}")
-    panic("reading went over its limits")
-  }
-
+  found = run_within(time, name, () => refusal(heap, text))
   if found != expected { panic("{name}: reading didn't end as expected") }
+}
+
+fn run_within<T: Owned + Copy>(time: Duration, name: Str, work: concurrent fn() -> T) -> T {
+  limits = tasks.Limits { cpu: :total(time), memory: 2 << 30 }
+  tasks.isolated(limits: limits, work) catch tasks.StopReport(report) {
+    Log.line("{name}: {report}")
+    panic("a call went over its limits")
+  }
 }
 
 fn refusal(take heap: Heap, text: Str) -> Error? {
@@ -71,5 +77,24 @@ fn use_a_wide_choice() {
 
   if not results.all(paths => paths == one_state and heap.covers(paths, one_state) == :covered) {
     panic("a wide choice should have one state")
+  }
+}
+
+fn use_many_names_alone() {
+  var heap = heap_with(0)
+  for at in 0..20_000 { _ = heap.add_record("R{at}", ["f{at}"]) }
+  text = "{choice(20_000, at => "f{at}")}*"
+  read_within(1s, "a wide choice of names alone", heap, text, none)
+  paths = heap.read_paths(text)
+  if paths != heap.read_paths("{choice(20_000, at => "R{at}.f{at}")}*") {
+    panic("names alone should mean what their full steps do")
+  }
+
+  written = run_within(1s, "writing briefly", () => {
+    heap.write_paths_briefly(paths) catch error { "{error}" }
+  })
+
+  if written != "s0 = {List.filled_by(20_000, at => "f{at} s0").join(" | ")}" {
+    panic("each field should be written by its name alone")
   }
 }
