@@ -41,3 +41,47 @@ Box (value).
 The two limits that the owner has settled are as described. Another heap's link read the wrong
 object's number, and another heap's paths freed needed Boxes, both with no error. `allocate_filled` with
 2^40 items ends the program.
+
+## 2027-01-08, second review, at 8720505
+**Two bugs, both about time.** No wrong answer, lost object or panic was found. Both inputs were built
+to be slow, and only a program that generates or accepts very large paths could meet them. They count
+because NOTES.md says that no call on paths hangs (rule 11), and that the limit on a call's work is
+reached in a few seconds. Times are of `stet build`, with nothing else running.
+
+### Bugs
+The heap has Cons (head, tail) and Box (value).
+1. **`covers` takes over two minutes, or five seconds if the same states are numbered another way.**
+   - **Input.** Declare R1 (f1) to R100000 (f100000). Make two automata by `add_automaton`, each with a
+     ring of n states, where `Cons.tail` leads from i to (i + 1) % n. In `wide`, n is 28, and `Cons.head`
+     leads to state n from every ring state but 0. In `narrow`, n is 27, and it does so from state 1
+     alone. Each also has three states that can't be reached: for every k, and every b from 0 to 8, fk
+     leads from n + 1 + b / 3 to n + 1 + b % 3 if a bit of k is set. That's bit b in `wide`, and bit
+     b + 9 in `narrow`. Call `covers(wide.paths(), narrow.paths())`.
+   - **Right answer.** `:missed`, with 28 tails and a head, or else `:too_complex`, in a few seconds.
+     The paths use only two fields, and meet under 30 combinations of states.
+   - **What it did.** It gave that path after 140 s. With each ring state i renumbered (n - i) % n, it
+     took 4.7 s. With 20,000 records, and 8 in place of 9 bits, `covers` took 23 s, and `either` took
+     25 s to fail with `:too_large`.
+2. **`read_paths` takes minutes to refuse a long text whose rules refer to earlier ones.**
+   - **Input.** `top = ?* head Q value | ?* r19999; r0 = T; r1 = T | r0; r2 = T | r1; …` up to r19999,
+     where Q is `?` 25 times and T is `tail` 63 times. That's 6.7 MB.
+   - **Right answer.** `:too_complex`, "after some seconds", as README.md says.
+   - **What it did.** It gave that after 113 s, and after 61 s with 10,000 rules. If `top` refers to r0
+     and each rule to the next one, which permits the same, 20,000 rules take 12 s.
+
+### What else was tried
+All of it went through a separate program that added the package as a user would.
+- Old texts, against the package as it was before the ticket (364efbc): every text of up to six tokens
+  from a set of 15, and 5 million that begin with a rule, where rules, fields, a shape and `nothing`
+  share names. The 67,000 that it accepted all mean the same today. The 2 million that are accepted
+  today read back the same when written briefly, and by way of a heap that declares its shapes and
+  fields in the opposite order.
+- A long run: 3,000 lists of 10,000 cells, each walked by `advance`, with collections, `set_paths` and
+  `release_unused_memory` on the way, a reused root slot, and a copy of the heap that was collected
+  separately. Every value and count was right, and the process stayed under 75 MB.
+- Working memory, for an array of one or two million links to itself, at sizes just past a power of
+  two and under 32-state automata. A collection needed at most 2.6 times the heap's size.
+- A collection of a million objects of 100,000 shapes, under an automaton that names them all: 0.1 s.
+- `stet release`, in a copy, passes.
+
+The first review's six gaps weren't tried again, and are still the owner's to decide.
