@@ -1,6 +1,6 @@
 // No call on paths may hang or crash, however long or tangled they are.
 import livegc { Error, Heap, Transition }
-import tasks
+import ./limits { run_within }
 
 const tangled = "Cons.?* Cons.head {"Cons.? ".repeat(25)} Box.value"
 
@@ -49,14 +49,6 @@ fn choice(count: Size, alternative: fn(Int) -> Text) -> Text {
 fn read_within(time: Duration, name: Str, heap: Heap, text: Str, expected: Error?) {
   found = run_within(time, name, () => refusal(heap, text))
   if found != expected { panic("{name}: reading didn't end as expected") }
-}
-
-fn run_within<T: Owned + Copy>(time: Duration, name: Str, work: concurrent fn() -> T) -> T {
-  limits = tasks.Limits { cpu: :total(time), memory: 2 << 30 }
-  tasks.isolated(limits: limits, work) catch tasks.StopReport(report) {
-    Log.line("{name}: {report}")
-    panic("a call went over its limits")
-  }
 }
 
 fn refusal(take heap: Heap, text: Str) -> Error? {
