@@ -1,15 +1,21 @@
 // A call on automata ends in some seconds, however their states are numbered.
 import livegc { Error, Heap, Label, Paths, State, Transition }
+import random { Rng }
 import ./limits { run_within }
 
 // The fields of a heap with Cons, Box and many records of one field each.
 data Labels { head: Label, tail: Label, others: List<Label> }
+
+// What those many fields do, besides their steps among states that can't be reached.
+type FieldUse = nothing_more | reached | leading_into_ring | looping_on_ring | joining_all_of_ring
 
 fn main() {
   for is_reversed in [false, true] {
     compare_rings(20_000, 8, is_reversed)
     compare_rings(100_000, 9, is_reversed)
   }
+
+  for seed, use in FieldUse.all { try_random_pair(seed, use) }
 }
 
 fn declare(edit heap: Heap, record_count: Size) -> Labels {
@@ -82,6 +88,69 @@ fn compare_rings(record_count: Size, bits: Size, is_reversed: Bool) {
     "{Error.too_large}",
   ]
   if answers != expected { panic("{name}: the answers are wrong") }
+}
+
+// Two rings of different sizes take hundreds of steps to come back into line.
+fn try_random_pair(seed: Int, use: FieldUse) {
+  var rng = random.new(seed), heap = Heap()
+  labels = declare(edit heap, 40_000)
+  size = 24 + rng.below(5)
+  first = random_automaton(labels, size, 0, use, edit rng)
+  second = random_automaton(labels, size - 1, 8, use, edit rng)
+
+  name = "random rings, {use.name}"
+  answers = List.filled_by(2, _ => {
+    a = add_numbered(edit heap, first, random_numbers(edit rng))
+    b = add_numbered(edit heap, second, random_numbers(edit rng))
+    every_answer(name, heap, a, b, labels.tail)
+  })
+
+  if answers[0] != answers[1] { panic("{name}: the answers depend on the states' numbers") }
+}
+
+fn random_automaton(
+  labels: Labels,
+  size: Size,
+  low_bit: Size,
+  use: FieldUse,
+  edit rng: Rng,
+) -> List<Transition> {
+  (odd_one, spare) = (rng.below(size), size + 1)
+  steps = ring(labels, size, state => (state == odd_one) == (size % 2 == 1))
+    + markers(labels, spare, low_bit, 8)
+  states = List.filled_by(size, state => state)
+  more: List<Transition> = match use {
+    :nothing_more => []
+    :reached => [Transition(size, labels.head, spare)]
+    :leading_into_ring => labels.others.map(label => Transition(spare, label, rng.below(size)))
+    :looping_on_ring => labels.others[..10_000].flat_map(
+      label => states.map(state => Transition(state, label, state))
+    )
+    :joining_all_of_ring => {
+      label = labels.others[labels.others.size - 1]
+      states.flat_map(from => states.map(to => Transition(from, label, to)))
+    }
+  }
+
+  steps + more
+}
+
+fn random_numbers(edit rng: Rng) -> List<Int> {
+  var numbers = List.filled_by(32, state => state)
+  rng.shuffle(edit numbers)
+  numbers
+}
+
+fn every_answer(name: Str, heap: Heap, a: Paths, b: Paths, label: Label) -> List<Text> {
+  [
+    run_within(5s, name, () => covers_text(heap, a, b)),
+    run_within(5s, name, () => covers_text(heap, b, a)),
+    run_within(5s, name, () => either_text(heap, a, b)),
+    run_within(5s, name, () => {
+      var edited = copy heap
+      edited.write_paths(edited.after(label, edited.through(label, a))) catch error { "{error}" }
+    }),
+  ]
 }
 
 fn covers_text(heap: Heap, wide: Paths, narrow: Paths) -> Text {
