@@ -1,4 +1,5 @@
 // Runs a graph deterministically, by tracking the combination of nodes that it may be at.
+import bitset { BitSet }
 import ./errors { Error, max_combinations }
 import ./node_set { Node, NodeSet }
 import ./path_graph { Arrow, Fields, Graph }
@@ -52,7 +53,7 @@ pub fn Subsets.new(graph: Graph) -> Subsets {
   for skip in graph.skips { subsets.skips[skip.from].push(skip.to) }
   subsets.add_steps(graph.steps)
   if graph.node_count <= simulation.max_nodes {
-    subsets.simulated = find_simulated(subsets.target_table(), graph.node_count)
+    subsets.simulated = find_simulated(subsets.step_table())
   }
 
   subsets
@@ -93,9 +94,20 @@ fn Subsets.add_exits(edit self, group: Size, arrows: [Arrow]) {
   for arrow in Set.of(arrows) { @exits[arrow.from].push(Exit { group, to: arrow.to }) }
 }
 
-fn Subsets.target_table(edit self) -> List<List<Mask>> {
-  by_node = List.filled_by(@exits.size, node => @moves(@after_skips(NodeSet.of([node]))))
-  List.filled_by(@classes.size, class => by_node.map(moves => @target(moves, class)?.mask() else 0))
+// The classes that lead from each node to each other, after any skips.
+fn Subsets.step_table(edit self) -> List<List<BitSet>> {
+  List.filled_by(@exits.size, from => {
+    var row = List<BitSet>.filled(@exits.size, BitSet())
+    moves = @moves(@after_skips(NodeSet.of([from])))
+    for class in @classes_in(moves) {
+      target = @target(moves, class) else panic("a class that's named leads somewhere")
+      for to in target.nodes() {
+        if class == unnamed { _ = row[to].add_range(0, @classes.size) } else { row[to].add(class) }
+      }
+    }
+
+    row
+  })
 }
 
 // The combination that the graph is in once it has got to these nodes.
