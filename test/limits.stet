@@ -1,7 +1,12 @@
 // Holds a call on paths to a time and to 2 GB, for the scripts in this folder.
+import livegc { Error }
 import tasks
 
-pub fn run_within<T: Owned + Copy>(time: Duration, name: Str, work: concurrent fn() -> T) -> T {
+pub fn run_within<T: Owned + Copy>(
+  time: Duration,
+  name: Str,
+  work: concurrent fn() -> T fails Error,
+) -> T fails Error {
   limits = tasks.Limits { cpu: :total(time), memory: 2 << 30 }
   tasks.isolated(limits: limits, work) catch tasks.StopReport(report) {
     Log.line("{name}: {report}")
