@@ -2,6 +2,9 @@
 import livegc { Error }
 import tasks
 
+// Reaching the limit on a call's work takes a few seconds. This leaves room for a busy machine.
+pub const some_seconds = 20s
+
 pub fn run_within<T: Owned + Copy>(
   time: Duration,
   name: Str,
