@@ -4,6 +4,7 @@ import ./errors { Error }
 import ./node_set { NodeSet }
 import ./path_graph { Graph }
 import ./shapes { FieldId, Shapes, root_field }
+import ./simulation { Mask }
 import ./subsets { Class, Combination, Subsets, unnamed }
 import ./writing { step_text }
 
@@ -34,7 +35,7 @@ pub fn coverage(all: Automata, wide: Paths, narrow: Paths, known: Shapes) -> Cov
 
 fn search(edit subsets: Subsets, wide: NodeSet, narrow: NodeSet) -> List<Class>? fails Error {
   var visits: List<Visit> = [Visit { wide: subsets.arrive(wide), narrow, trail: none }]
-  var compared = Map<Combination, NodeSet>(), at = 0
+  var compared = Map<Combination, Mask>(), at = 0
 
   // The unnamed class comes last, since it may have no field that a person could look up.
   every_class = List<Class>.filled_by(subsets.classes.size - 1, index => index + 1) + [unnamed]
@@ -47,10 +48,11 @@ fn search(edit subsets: Subsets, wide: NodeSet, narrow: NodeSet) -> List<Class>?
       needed = subsets.target(narrow_moves, class) else continue
       offered = subsets.target(wide_moves, class) else return steps_of(trail, visits)
       next = subsets.arrive(offered)
-      edit seen = compared.get_or_insert_by(next, () => copy subsets.nodes_of(next))
-      fresh = needed.nodes().filter(node => seen.add(node))
-      if not fresh.is_empty() {
-        visits.push(Visit { wide: next, narrow: NodeSet.of(fresh), trail })
+      edit seen = compared.get_or_insert_by(next, () => subsets.nodes_of(next).mask())
+      fresh = needed.mask() & ~seen
+      seen |= fresh
+      if fresh != 0 {
+        visits.push(Visit { wide: next, narrow: NodeSet.of_mask(fresh), trail })
       }
     }
 

@@ -7,15 +7,18 @@ const block_size = 64
 
 data Block { index: Size, bits: u64 }
 
-// The blocks are in order and none is empty, so sets with the same nodes are equal.
+fn Block.of(node: Node) -> Block {
+  Block { index: node / block_size, bits: u64(1) << (node % block_size) }
+}
+
+// The blocks are in order and none is empty, so sets with the same nodes are equal. A set can't be
+// added to, since making room for a node would take time for every block after it.
 pub type NodeSet { blocks: List<Block> }
 
-pub fn NodeSet.new() -> NodeSet { NodeSet { blocks: [] } }
-
 pub fn NodeSet.of(nodes: [Node]) -> NodeSet {
-  var set = NodeSet()
-  for node in nodes { set.add(node) }
-  set
+  var builder = Builder((nodes.max() else 0) + 1)
+  for node in nodes { builder.add(node) }
+  builder.finish()
 }
 
 pub fn NodeSet.of_mask(bits: u64) -> NodeSet {
@@ -30,29 +33,7 @@ pub fn NodeSet.mask(self) -> u64 {
   bits
 }
 
-// Returns whether the node is new.
-pub fn NodeSet.add(edit self, node: Node) -> ignorable Bool {
-  @add_block(Block { index: node / block_size, bits: u64(1) << (node % block_size) })
-}
-
-pub fn NodeSet.add_all(edit self, other: NodeSet) {
-  if @blocks.is_empty() {
-    @blocks = other.blocks
-  } else {
-    for block in other.blocks { _ = @add_block(block) }
-  }
-}
-
 pub fn NodeSet.word_count(self) -> Size { @blocks.size }
-
-// Returns whether any of its nodes is new.
-fn NodeSet.add_block(edit self, added: Block) -> Bool {
-  at = @blocks.partition_point(block => block.index < added.index)
-  if @blocks.get(at)?.index != added.index { @blocks.insert(at, Block { ..added, bits: 0 }) }
-  is_new = (added.bits & ~@blocks[at].bits) != 0
-  @blocks[at].bits |= added.bits
-  is_new
-}
 
 pub fn NodeSet.nodes(self) -> List<Node> {
   var nodes = List<Node>()
@@ -65,4 +46,35 @@ pub fn NodeSet.nodes(self) -> List<Node> {
   }
 
   nodes
+}
+
+// Makes one set after another. It has a word for every block of the graph, so adding a node takes
+// the same time in any order, and `used` lists those that aren't empty.
+pub type Builder { words: List<u64>, used: List<Size> }
+
+pub fn Builder.new(node_count: Size) -> Builder {
+  Builder { words: List<u64>.filled(node_count.ceil_div(block_size), 0), used: [] }
+}
+
+// Returns whether the node is new.
+pub fn Builder.add(edit self, node: Node) -> ignorable Bool { @add_block(Block.of(node)) }
+
+pub fn Builder.add_all(edit self, set: NodeSet) {
+  for block in set.blocks { _ = @add_block(block) }
+}
+
+// Returns whether any of its nodes is new.
+fn Builder.add_block(edit self, block: Block) -> Bool {
+  before = @words[block.index]
+  if before == 0 { @used.push(block.index) }
+  @words[block.index] = before | block.bits
+  (block.bits & ~before) != 0
+}
+
+// Returns the nodes that were added, and starts again with none.
+pub fn Builder.finish(edit self) -> NodeSet {
+  @used.sort_by_int(index => index)
+  blocks = @used.map(index => Block { index, bits: replace(edit @words[index], 0) })
+  @used.clear()
+  NodeSet { blocks }
 }

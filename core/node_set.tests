@@ -1,13 +1,19 @@
 test "a set has the nodes that were added, whatever their order" (nodes: List<u16>) {
-  var set = NodeSet(), plain = Set<Node>()
-  for node in nodes + nodes { expect set.add(node) == plain.add(node) }
+  var builder = Builder(1 << 16), plain = Set<Node>()
+  for node in nodes + nodes { expect builder.add(node) == plain.add(node) }
+  set = builder.finish()
   expect set.nodes() == plain.keys().sorted()
   expect set == NodeSet.of(plain.keys().reversed())
 }
 
 test "adding a set adds each of its nodes" (a: List<u16>, b: List<u16>) {
   (first, second) = (a.map(node => Node(node)), b.map(node => Node(node)))
-  var set = NodeSet.of(first)
-  set.add_all(NodeSet.of(second))
-  expect set == NodeSet.of(first + second)
+  var builder = Builder(1 << 16)
+  builder.add_all(NodeSet.of(first))
+  builder.add_all(NodeSet.of(second))
+  expect builder.finish() == NodeSet.of(first + second)
+
+  // Nothing is left over for the next set.
+  builder.add_all(NodeSet.of(second))
+  expect builder.finish() == NodeSet.of(second)
 }

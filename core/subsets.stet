@@ -1,7 +1,7 @@
 // Runs a graph deterministically, by tracking the combination of nodes that it may be at.
 import bitset { BitSet }
 import ./errors { Error, max_combinations }
-import ./node_set { Node, NodeSet }
+import ./node_set { Builder, Node, NodeSet }
 import ./path_graph { Arrow, Fields, Graph }
 import ./shapes { FieldId }
 import ./simulation { Mask, filled_out, find_simulated }
@@ -42,12 +42,15 @@ pub type Subsets {
   arrivals: Map<NodeSet, Combination> = Map(),
   combinations: Map<NodeSet, ()> = Map(),
   work: Int = 0,
+  // Empty between calls.
+  builder: Builder,
 }
 
 pub fn Subsets.new(graph: Graph) -> Subsets {
   var subsets = Subsets {
     exits: List<List<Exit>>.filled(graph.node_count, []),
     skips: List<List<Node>>.filled(graph.node_count, []),
+    builder: Builder(graph.node_count),
   }
 
   for skip in graph.skips { subsets.skips[skip.from].push(skip.to) }
@@ -98,7 +101,8 @@ fn Subsets.add_exits(edit self, group: Size, arrows: [Arrow]) {
 fn Subsets.step_table(edit self) -> List<List<BitSet>> {
   List.filled_by(@exits.size, from => {
     var row = List<BitSet>.filled(@exits.size, BitSet())
-    moves = @moves(@after_skips(NodeSet.of([from])))
+    start = @after_skips(NodeSet.of([from]))
+    moves = @moves(start)
     for class in @classes_in(moves) {
       target = @target(moves, class) else panic("a class that's named leads somewhere")
       for to in target.nodes() {
@@ -136,10 +140,15 @@ pub fn Subsets.nodes_of(self, combination: Combination) -> read NodeSet {
 }
 
 pub fn Subsets.moves(edit self, from: NodeSet) -> Moves {
-  var moves = Moves()
+  var reached = Map<Size, List<Node>>(), moves = Moves()
   for node in from.nodes() {
     @work += @exits[node].size
-    for exit in @exits[node] { moves.get_or_insert(exit.group, NodeSet()).add(exit.to) }
+    for exit in @exits[node] { reached.get_or_insert(exit.group, []).push(exit.to) }
+  }
+
+  for group, nodes in reached {
+    for node in nodes { @builder.add(node) }
+    moves[group] = @builder.finish()
   }
 
   moves
@@ -155,22 +164,23 @@ pub fn Subsets.classes_in(self, moves: Moves) -> List<Class> {
 }
 
 // Where a class leads, if anywhere. A list of these for all classes might not fit in memory.
-pub fn Subsets.target(self, moves: Moves, class: Class) -> NodeSet? {
-  var target = NodeSet()
+pub fn Subsets.target(edit self, moves: Moves, class: Class) -> NodeSet? {
   for group in @groups_of_class[class] {
-    if moves.get(group) is some(nodes) { target.add_all(nodes) }
+    if moves.get(group) is some(nodes) { @builder.add_all(nodes) }
   }
 
+  target = @builder.finish()
   if target.word_count() == 0 { none } else { target }
 }
 
-fn Subsets.after_skips(self, nodes: NodeSet) -> NodeSet {
-  var found = nodes, pending = nodes.nodes()
+fn Subsets.after_skips(edit self, nodes: NodeSet) -> NodeSet {
+  var pending = nodes.nodes()
+  @builder.add_all(nodes)
   while pending.pop() is some(node) {
     for next in @skips[node] {
-      if found.add(next) { pending.push(next) }
+      if @builder.add(next) { pending.push(next) }
     }
   }
 
-  found
+  @builder.finish()
 }
