@@ -1,5 +1,6 @@
 // Runs a graph deterministically, by tracking the combination of nodes that it may be at.
 import bitset { BitSet }
+import ./by_node { ByNode }
 import ./errors { Error, max_combinations }
 import ./node_set { Builder, Node, NodeSet }
 import ./path_graph { Arrow, Fields, Graph }
@@ -16,7 +17,7 @@ pub const unnamed: Class = 0
 pub type Combination = Size
 
 // A step from some node. Steps that join the same pairs of nodes form a group.
-data Exit { group: Size, to: Node }
+data Exit { group: u32, to: u32 }
 
 const any_field_group = 0
 
@@ -34,8 +35,8 @@ pub type Subsets {
   pub readonly classes: List<List<FieldId>> = [[]],
   classes_of_group: List<List<Class>> = [[unnamed]],
   groups_of_class: List<List<Size>> = [[any_field_group]],
-  exits: List<List<Exit>>,
-  skips: List<List<Node>>,
+  exits: ByNode<Exit>,
+  skips: ByNode<u32>,
   // What each node simulates, if the graph is small enough. Any two automata together are.
   pub readonly simulated: List<Mask> = [],
   // The combinations so far, by their nodes before and after any skips.
@@ -47,33 +48,42 @@ pub type Subsets {
 }
 
 pub fn Subsets.new(graph: Graph) -> Subsets {
+  var groups = Map<List<Arrow>, Size>(), groups_of_field = Map<FieldId, List<Size>>()
+  var exits = List<(Node, Exit)>()
+  for label, arrows in graph.steps {
+    if label is some(fields) {
+      next_group = groups.size + 1
+      group = groups.get_or_insert(arrows, next_group)
+      if group == next_group { add_exits(edit exits, group, arrows) }
+      for field in fields.start..fields.end { groups_of_field.get_or_insert(field, []).push(group) }
+    } else {
+      add_exits(edit exits, any_field_group, arrows)
+    }
+  }
+
   var subsets = Subsets {
-    exits: List<List<Exit>>.filled(graph.node_count, []),
-    skips: List<List<Node>>.filled(graph.node_count, []),
+    exits: ByNode(graph.node_count, exits),
+    skips: ByNode(graph.node_count, graph.skips.map(skip => (skip.from, u32(skip.to)))),
     builder: Builder(graph.node_count),
   }
 
-  for skip in graph.skips { subsets.skips[skip.from].push(skip.to) }
-  subsets.add_steps(graph.steps)
+  subsets.classes_of_group.grow_by(groups.size, [])
+  subsets.add_classes(groups_of_field)
   if graph.node_count <= simulation.max_nodes {
-    subsets.simulated = find_simulated(subsets.step_table())
+    subsets.simulated = find_simulated(subsets.step_table(graph.node_count))
   }
 
   subsets
 }
 
-// Fields that are in the same groups form a class.
-fn Subsets.add_steps(edit self, steps: Map<Fields?, List<Arrow>>) {
-  var groups = Map<List<Arrow>, Size>(), groups_of_field = Map<FieldId, List<Size>>()
-  for label, arrows in steps {
-    if label is some(fields) {
-      group = groups.get_or_insert_by(arrows, () => @add_group(arrows))
-      for field in fields.start..fields.end { groups_of_field.get_or_insert(field, []).push(group) }
-    } else {
-      @add_exits(any_field_group, arrows)
-    }
+fn add_exits(edit exits: List<(Node, Exit)>, group: Size, arrows: [Arrow]) {
+  for arrow in Set.of(arrows) {
+    exits.push((arrow.from, Exit { group: u32(group), to: u32(arrow.to) }))
   }
+}
 
+// Fields that are in the same groups form a class.
+fn Subsets.add_classes(edit self, groups_of_field: Map<FieldId, List<Size>>) {
   var alike = Map<List<Size>, List<FieldId>>()
   for field in groups_of_field.keys().sorted() {
     alike.get_or_insert(groups_of_field[field], []).push(field)
@@ -86,21 +96,10 @@ fn Subsets.add_steps(edit self, steps: Map<Fields?, List<Arrow>>) {
   }
 }
 
-fn Subsets.add_group(edit self, arrows: [Arrow]) -> Size {
-  group = @classes_of_group.size
-  @classes_of_group.push([])
-  @add_exits(group, arrows)
-  group
-}
-
-fn Subsets.add_exits(edit self, group: Size, arrows: [Arrow]) {
-  for arrow in Set.of(arrows) { @exits[arrow.from].push(Exit { group, to: arrow.to }) }
-}
-
 // The classes that lead from each node to each other, after any skips.
-fn Subsets.step_table(edit self) -> List<List<BitSet>> {
-  List.filled_by(@exits.size, from => {
-    var row = List<BitSet>.filled(@exits.size, BitSet())
+fn Subsets.step_table(edit self, node_count: Size) -> List<List<BitSet>> {
+  List.filled_by(node_count, from => {
+    var row = List<BitSet>.filled(node_count, BitSet())
     start = @after_skips(NodeSet.of([from]))
     moves = @moves(start)
     for class in @classes_in(moves) {
@@ -127,7 +126,7 @@ fn Subsets.number(edit self, nodes: NodeSet) -> Combination fails Error {
   if @arrivals.size == max_combinations { fail :too_complex }
 
   reached = @after_skips(nodes)
-  @work += reached.nodes().sum(node => node_or_move_cost + @skips[node].size)
+  @work += reached.nodes().sum(node => node_or_move_cost + @skips.at(node).size)
   combination = @combinations.position_or_insert(reached, ())
   @arrivals[nodes] = combination
   combination
@@ -142,8 +141,8 @@ pub fn Subsets.nodes_of(self, combination: Combination) -> read NodeSet {
 pub fn Subsets.moves(edit self, from: NodeSet) -> Moves {
   var reached = Map<Size, List<Node>>(), moves = Moves()
   for node in from.nodes() {
-    @work += @exits[node].size
-    for exit in @exits[node] { reached.get_or_insert(exit.group, []).push(exit.to) }
+    @work += @exits.at(node).size
+    for exit in @exits.at(node) { reached.get_or_insert(exit.group, []).push(exit.to) }
   }
 
   for group, nodes in reached {
@@ -177,7 +176,7 @@ fn Subsets.after_skips(edit self, nodes: NodeSet) -> NodeSet {
   var pending = nodes.nodes()
   @builder.add_all(nodes)
   while pending.pop() is some(node) {
-    for next in @skips[node] {
+    for next in @skips.at(node) {
       if @builder.add(next) { pending.push(next) }
     }
   }
