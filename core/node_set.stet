@@ -11,9 +11,13 @@ fn Block.of(node: Node) -> Block {
   Block { index: node / block_size, bits: u64(1) << (node % block_size) }
 }
 
-// The blocks are in order and none is empty, so sets with the same nodes are equal. A set can't be
-// added to, since making room for a node would take time for every block after it.
-pub type NodeSet { blocks: List<Block> }
+// A node that's alone in its block takes a quarter of the room in `loners`. The first block is
+// always kept whole, for `mask`.
+fn Block.is_loner(self) -> Bool { @index > 0 and @bits.is_power_of_two() }
+
+// Both lists are in order and no block is empty, so sets with the same nodes are equal. A set can't
+// be added to, since making room for a node would take time for every block after it.
+pub type NodeSet { blocks: List<Block> = [], loners: List<u32> = [] }
 
 pub fn NodeSet.of(nodes: [Node]) -> NodeSet {
   var builder = Builder((nodes.max() else 0) + 1)
@@ -33,10 +37,10 @@ pub fn NodeSet.mask(self) -> u64 {
   bits
 }
 
-pub fn NodeSet.word_count(self) -> Size { @blocks.size }
+pub fn NodeSet.word_count(self) -> Size { @blocks.size + @loners.size }
 
 pub fn NodeSet.nodes(self) -> List<Node> {
-  var nodes = List<Node>()
+  var nodes = @loners.map(node => Node(node))
   for block in @blocks {
     var rest = block.bits
     while rest != 0 {
@@ -61,6 +65,7 @@ pub fn Builder.add(edit self, node: Node) -> ignorable Bool { @add_block(Block.o
 
 pub fn Builder.add_all(edit self, set: NodeSet) {
   for block in set.blocks { _ = @add_block(block) }
+  for node in set.loners { @add(node) }
 }
 
 // Returns whether any of its nodes is new.
@@ -73,8 +78,17 @@ fn Builder.add_block(edit self, block: Block) -> Bool {
 
 // Returns the nodes that were added, and starts again with none.
 pub fn Builder.finish(edit self) -> NodeSet {
+  var set = NodeSet {}
   @used.sort_by_int(index => index)
-  blocks = @used.map(index => Block { index, bits: replace(edit @words[index], 0) })
+  for index in @used {
+    block = Block { index, bits: replace(edit @words[index], 0) }
+    if block.is_loner() {
+      set.loners.push(u32(index * block_size + block.bits.trailing_zeros()))
+    } else {
+      set.blocks.push(block)
+    }
+  }
+
   @used.clear()
-  NodeSet { blocks }
+  set
 }

@@ -2,7 +2,8 @@ test "a set has the nodes that were added, whatever their order" (nodes: List<u1
   var builder = Builder(1 << 16), plain = Set<Node>()
   for node in nodes + nodes { expect builder.add(node) == plain.add(node) }
   set = builder.finish()
-  expect set.nodes() == plain.keys().sorted()
+  expect set.nodes().sorted() == plain.keys().sorted()
+  expect set.word_count() == Set.of(nodes.map(node => node / 64)).size
   expect set == NodeSet.of(plain.keys().reversed())
 }
 
