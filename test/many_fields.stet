@@ -1,11 +1,15 @@
 // A call on automata ends in some seconds, however many fields they tell apart.
-import livegc { Heap, Label, Transition }
+import livegc { Error, Heap, Label, Transition }
+import random
 import ./limits { run_within, some_seconds }
 
 // `others` has the fields of many records, and `own` has one more for each state.
 data Labels { head: Label, cell: Label, others: List<Label>, own: List<Label> }
 
-fn main() { compare_with_a_chain() }
+fn main() {
+  compare_with_a_chain()
+  for seed, share in [0.0001, 0.05, 1.0] { try_random_pair(seed, share) }
+}
 
 fn declare(edit heap: Heap, record_count: Size) -> Labels {
   cons = heap.add_record("Cons", ["head", "tail"])
@@ -45,9 +49,33 @@ fn compare_with_a_chain() {
   loops = labels.others.map(label => Transition(0, label, 0))
   wide = heap.add_automaton(tangle(labels) + loops).paths()
   narrow = heap.add_automaton(chain(labels)).paths()
-  _ = run_within(some_seconds, "a chain", () => heap.covers(wide, narrow)) catch :too_complex {
-    return
+  refuse_in_time("a chain", () => { _ = heap.covers(wide, narrow) })
+}
+
+// The narrow paths take about this share of the other fields, each from one of their states.
+fn try_random_pair(seed: Int, share: F64) {
+  var rng = random.new(seed), heap = Heap()
+  labels = declare(edit heap, 50_000 + rng.below(50_000))
+  var wide_steps = tangle(labels), narrow_steps = chain(labels)
+  for label in labels.others {
+    wide_steps.push(Transition(0, label, 0))
+    if rng.chance(0.2) {
+      wide_steps.push(Transition(rng.below(14), label, rng.below(14)))
+    }
+
+    if rng.chance(share) { narrow_steps.push(Transition(rng.below(31), label, 0)) }
   }
 
-  panic("a chain: the comparison should be too complex")
+  (wide, narrow) =
+    (heap.add_automaton(wide_steps).paths(), heap.add_automaton(narrow_steps).paths())
+  refuse_in_time("covers, sharing {share}", () => { _ = heap.covers(wide, narrow) })
+  refuse_in_time("either, sharing {share}", () => {
+    var edited = copy heap
+    _ = edited.either(wide, narrow)
+  })
+}
+
+fn refuse_in_time(name: Str, call: concurrent fn() fails Error) {
+  run_within(some_seconds, name, call) catch :too_complex { return }
+  panic("{name}: the call should be too complex")
 }
