@@ -5,7 +5,7 @@ import ./node_set { NodeSet }
 import ./path_graph { Graph }
 import ./shapes { FieldId, Shapes, root_field }
 import ./simulation { Mask }
-import ./subsets { Class, Combination, Subsets, unnamed }
+import ./subsets { Class, Combination, Moves, Subsets, unnamed }
 import ./writing { step_text }
 
 // A missed path is as short as any, and is for a person to read, as in "Cons.tail Cons.head".
@@ -36,12 +36,13 @@ pub fn coverage(all: Automata, wide: Paths, narrow: Paths, known: Shapes) -> Cov
 fn search(edit subsets: Subsets, wide: NodeSet, narrow: NodeSet) -> List<Class>? fails Error {
   var visits: List<Visit> = [Visit { wide: subsets.arrive(wide), narrow, trail: none }]
   var compared = Map<Combination, Mask>(), at = 0
+  var wide_moves = Moves(), narrow_moves = Moves()
 
   // The unnamed class comes last, since it may have no field that a person could look up.
   every_class = List<Class>.filled_by(subsets.classes.size - 1, index => index + 1) + [unnamed]
   while at < visits.size {
-    wide_moves = subsets.moves(subsets.nodes_of(visits[at].wide))
-    narrow_moves = subsets.moves(visits[at].narrow)
+    subsets.find_moves(subsets.nodes_of(visits[at].wide), edit wide_moves)
+    subsets.find_moves(visits[at].narrow, edit narrow_moves)
     classes = subsets.classes_in(narrow_moves)
     for class in if classes.has(unnamed) { every_class } else { classes } {
       trail = Trail { visit: at, class }

@@ -52,6 +52,30 @@ pub fn NodeSet.nodes(self) -> List<Node> {
   nodes
 }
 
+// Nodes on their way to a set, in blocks that may repeat or be out of order. There can be too many
+// piles at once for each to be a Builder. One that stays in a single block allocates nothing.
+pub type Pile { earlier: List<Block>, latest: Block }
+
+pub fn Pile.new() -> Pile { Pile { earlier: [], latest: Block { index: 0, bits: 0 } } }
+
+pub fn Pile.is_empty(self) -> Bool { @latest.bits == 0 }
+
+pub fn Pile.add(edit self, node: Node) { @add_block(Block.of(node)) }
+
+fn Pile.add_block(edit self, block: Block) {
+  if block.index == @latest.index {
+    @latest.bits |= block.bits
+  } else {
+    if not @is_empty() { @earlier.push(@latest) }
+    @latest = block
+  }
+}
+
+pub fn Pile.clear(edit self) {
+  @earlier.clear()
+  @latest.bits = 0
+}
+
 // Makes one set after another. It has a word for every block of the graph, so adding a node takes
 // the same time in any order, and `used` lists those that aren't empty.
 pub type Builder { words: List<u64>, used: List<Size> }
@@ -66,6 +90,23 @@ pub fn Builder.add(edit self, node: Node) -> ignorable Bool { @add_block(Block.o
 pub fn Builder.add_all(edit self, set: NodeSet) {
   for block in set.blocks { _ = @add_block(block) }
   for node in set.loners { @add(node) }
+}
+
+pub fn Builder.add_pile(edit self, pile: Pile) {
+  for block in pile.earlier { _ = @add_block(block) }
+  if not pile.is_empty() { _ = @add_block(pile.latest) }
+}
+
+// Joins the pile's repeated blocks. The builder has to be empty, and is left so.
+pub fn Builder.compact(edit self, edit pile: Pile) {
+  if pile.earlier.is_empty() { return }
+  @add_pile(pile)
+  pile.clear()
+  for index in @used {
+    pile.add_block(Block { index, bits: replace(edit @words[index], 0) })
+  }
+
+  @used.clear()
 }
 
 // Returns whether any of its nodes is new.

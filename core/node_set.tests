@@ -18,3 +18,16 @@ test "adding a set adds each of its nodes" (a: List<u16>, b: List<u16>) {
   builder.add_all(NodeSet.of(second))
   expect builder.finish() == NodeSet.of(second)
 }
+
+test "a compacted pile has the same nodes, and each block once" (drawn: List<u16>) {
+  nodes = (drawn + drawn).map(node => Node(node))
+  var pile = Pile(), builder = Builder(1 << 16)
+  pile.add(0)
+  pile.clear()
+  for node in nodes { pile.add(node) }
+  builder.compact(edit pile)
+  expect pile.earlier.size + Int(not pile.is_empty()) == NodeSet.of(nodes).word_count()
+  expect builder.finish().word_count() == 0
+  builder.add_pile(pile)
+  expect builder.finish() == NodeSet.of(nodes)
+}

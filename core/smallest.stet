@@ -10,7 +10,7 @@ import ./automata { Edge, Machine, State, StateCount }
 import ./errors { Error }
 import ./node_set { NodeSet }
 import ./path_graph { Graph }
-import ./subsets { Subsets, unnamed }
+import ./subsets { Moves, Subsets, unnamed }
 
 // There can be millions of these, so they're kept small.
 data Move { class: u32, to: u32 }
@@ -37,9 +37,9 @@ pub fn smallest_machine(graph: Graph) -> Machine? fails Error {
 
 // Returns a row for each combination that can be reached, breadth first.
 fn explore(edit subsets: Subsets) -> List<Row> fails Error {
-  var rows = List<Row>()
+  var rows = List<Row>(), moves = Moves()
   while rows.size < subsets.count() {
-    moves = subsets.moves(subsets.nodes_of(rows.size))
+    subsets.find_moves(subsets.nodes_of(rows.size), edit moves)
     rows.push(subsets.classes_in(moves).map(class => {
       target = subsets.target(moves, class) else panic("a class that's named leads somewhere")
       Move { class: u32(class), to: u32(subsets.arrive(target)) }

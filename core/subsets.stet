@@ -2,7 +2,7 @@
 import bitset { BitSet }
 import ./by_node { ByNode }
 import ./errors { Error, max_combinations }
-import ./node_set { Builder, Node, NodeSet }
+import ./node_set { Builder, Node, NodeSet, Pile }
 import ./path_graph { Arrow, Fields, Graph }
 import ./shapes { FieldId }
 import ./simulation { Mask, filled_out, find_simulated }
@@ -21,8 +21,11 @@ data Exit { group: u32, to: u32 }
 
 const any_field_group = 0
 
-// Where each group's steps lead from some nodes.
-pub type Moves = Map<Size, NodeSet>
+// Where each group's steps lead from some nodes, and the groups that lead anywhere. A search fills
+// the same one again and again, since making it anew would take far longer than `work` allows for.
+pub type Moves { targets: List<Pile> = [], groups: List<Size> = [] }
+
+pub fn Moves.new() -> Moves { Moves {} }
 
 // A long text can make each combination so large, or give it so many moves, that it would take
 // minutes and gigabytes to count 10,000. So the work is limited too, to that of 10,000 combinations
@@ -98,10 +101,11 @@ fn Subsets.add_classes(edit self, groups_of_field: Map<FieldId, List<Size>>) {
 
 // The classes that lead from each node to each other, after any skips.
 fn Subsets.step_table(edit self, node_count: Size) -> List<List<BitSet>> {
+  var moves = Moves()
   List.filled_by(node_count, from => {
     var row = List<BitSet>.filled(node_count, BitSet())
     start = @after_skips(NodeSet.of([from]))
-    moves = @moves(start)
+    @find_moves(start, edit moves)
     for class in @classes_in(moves) {
       target = @target(moves, class) else panic("a class that's named leads somewhere")
       for to in target.nodes() {
@@ -138,25 +142,27 @@ pub fn Subsets.nodes_of(self, combination: Combination) -> read NodeSet {
   @combinations.key_at(combination)
 }
 
-pub fn Subsets.moves(edit self, from: NodeSet) -> Moves {
-  var reached = Map<Size, List<Node>>(), moves = Moves()
+pub fn Subsets.find_moves(edit self, from: NodeSet, edit moves: Moves) {
+  moves.targets.grow_to(@classes_of_group.size, Pile())
+  for group in moves.groups { moves.targets[group].clear() }
+  moves.groups.clear()
+
   for node in from.nodes() {
     @work += @exits.at(node).size
-    for exit in @exits.at(node) { reached.get_or_insert(exit.group, []).push(exit.to) }
+    for exit in @exits.at(node) {
+      if moves.targets[exit.group].is_empty() { moves.groups.push(exit.group) }
+      moves.targets[exit.group].add(exit.to)
+    }
   }
 
-  for group, nodes in reached {
-    for node in nodes { @builder.add(node) }
-    moves[group] = @builder.finish()
-  }
-
-  moves
+  // A group's pile is read for each of its classes, but only the words of the result count as work.
+  for group in moves.groups { @builder.compact(edit moves.targets[group]) }
 }
 
 // The classes that these moves name, in order. Any other leads where `unnamed` does.
 pub fn Subsets.classes_in(self, moves: Moves) -> List<Class> {
   var classes = List<Class>()
-  for group, _ in moves { classes.extend(@classes_of_group[group]) }
+  for group in moves.groups { classes.extend(@classes_of_group[group]) }
   classes.sort()
   classes.dedup()
   classes
@@ -164,10 +170,7 @@ pub fn Subsets.classes_in(self, moves: Moves) -> List<Class> {
 
 // Where a class leads, if anywhere. A list of these for all classes might not fit in memory.
 pub fn Subsets.target(edit self, moves: Moves, class: Class) -> NodeSet? {
-  for group in @groups_of_class[class] {
-    if moves.get(group) is some(nodes) { @builder.add_all(nodes) }
-  }
-
+  for group in @groups_of_class[class] { @builder.add_pile(moves.targets[group]) }
   target = @builder.finish()
   if target.word_count() == 0 { none } else { target }
 }
