@@ -37,7 +37,7 @@ fn chain(top: Str, steps: Str, count: Size, is_backward: Bool) -> Text {
   "top = {top} r{if is_backward { count - 1 } else { 0 }}; {rules.join("; ")}"
 }
 
-fn refuse_a_chain(time: Duration, count: Size, is_backward: Bool) {
+pub fn refuse_a_chain(time: Duration, count: Size, is_backward: Bool) {
   text = chain("{tangled} | ?*", "tail ".repeat(63), count, is_backward)
   refuse_within(time, "{count} rules{if is_backward { ", backward" } else { "" }}", text)
 }
