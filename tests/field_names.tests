@@ -41,6 +41,7 @@ test "a rule's name that ends an alternative is the rule, even if a field has it
   expect_same("tail = Cons.head tail", "Cons.head*")
   expect_same("a = head | value; head = Cons.tail", "Cons.tail | Box.value")
   expect_same("a = Vec.? head ; head\n= Cons.tail", "Vec.? Cons.tail")
+  expect_same("list = tail list | head; head = value", "tail* value")
   expect_same("head = head", "()")
   expect_same("x = Cons.tail x", "Cons.tail*")
 }
@@ -50,6 +51,7 @@ test "anywhere else, that name is the field" {
   expect_same("tail = head tail*", "Cons.head Cons.tail*")
   expect_same("tail = head (tail | value)", "Cons.head (Cons.tail | Box.value)")
   expect_same(`tail = head "tail"`, "Cons.head Cons.tail")
+  expect_same(`list = tail list | "head"; head = value`, "tail* head")
   expect read_named("x = x x") fails :bad_text(4, :ambiguous_name("x"))
 }
 
@@ -90,6 +92,15 @@ test "a name is looked up when the text is read" {
   expect heap.read_paths("head value") fails :bad_text(5, :ambiguous_name("value"))
   expect heap.read_paths("head Box.value") == before
   expect heap.read_paths("head Ref.value") != before
+}
+
+test "brief text can mean another record's field in another heap" {
+  var heap = sample_heap().0, other = Heap()
+  _ = (other.add_record("Cons", ["head", "rest"]), other.add_record("Queue", ["tail"]))
+  spine = heap.read_paths("Cons.tail*")
+  expect heap.write_paths_briefly(spine) == "s0 = tail s0"
+  expect other.read_paths("s0 = tail s0") == other.read_paths("Queue.tail*")
+  expect other.read_paths(heap.write_paths(spine)) fails :bad_text(_, :unknown_field("Cons.tail"))
 }
 
 test "a name alone needs no name for its record" {
