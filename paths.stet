@@ -15,7 +15,8 @@ pub fn Heap.write_paths(self, paths: Paths) -> Text fails Error {
 }
 
 // The same, but a field goes by its name alone if no other field has it. That's for people to read.
-// `write_paths` is better for saving, since a later shape may take the same field name.
+// `write_paths` is better for saving, since a later shape may take the same field name, and in
+// another heap the name may be another record's field.
 pub fn Heap.write_paths_briefly(self, paths: Paths) -> Text fails Error {
   write_graph(Graph.of(@automata, paths), :brief, @shapes)
 }
