@@ -1,11 +1,7 @@
 # Notes
 
 ## Open questions
-- **How is a field written briefly if it has the name of one of the text's rules, such as `s0`?** At
-  the end of an alternative, the bare name would read back as the rule, against rule 9. Decided: just
-  there it's put in quotes, as in `s0 = "s0"`.
-- **Is a field's name alone a step if its record's name is declared twice?** The full step is refused
-  as ambiguous. Decided: yes, if no other field has that name. Such paths still can't be written.
+None.
 
 ## Rules that must always hold
 1. Every path that a root permits reads the same values after a collection as before it.
@@ -19,9 +15,12 @@
 9. Writing paths, in full or briefly, and reading them back changes nothing that they permit.
 10. Results of reading and combining that permit the same are equal, to each other and to any such
     ready-made paths, and share one automaton. In one heap, paths that permit the same are written the same.
-11. No call that reads, combines, compares or writes paths hangs or crashes.
+11. No call that reads, combines, compares or writes paths hangs or crashes. Each ends in some seconds,
+    beyond the time to read through what it's given, however states are numbered or rules are ordered.
 12. A field's name alone permits just what its full step does.
 13. Every text that was accepted before fields could go by their own names means what it did.
+14. A call on paths that has given a result within ten seconds keeps giving that result. So a slow call
+    is mended by making it faster, and not by lowering the limit on work.
 
 They suppose that links, roots, shapes and paths stay with their own heap. That isn't checked, and a
 heap has no size limit. The owner has settled both as stated limits.
@@ -45,6 +44,7 @@ heap has no size limit. The owner has settled both as stated limits.
 - `nothing` is special only as the whole text. Elsewhere it's a name like any other.
 - A rule's name that ends an alternative outside brackets means the rule, even if a field has that
   name too. Anywhere else, or in quotes, it means the field.
+- A field's name alone is a step even if its record's name is declared twice. Such paths can't be written.
 - A name alone that fits nothing is an `:unknown_rule` where a rule's name could stand, and otherwise
   an `:unknown_field`. A rule's name that's out of place, and that no field has, is malformed.
 - A `;` after the last rule is malformed. `**` means the same as `*`.
