@@ -1,6 +1,6 @@
 // A chain of rules takes about as long to refuse backward as forward. This compares times, so run
 // it on a quiet machine: stet build slow/either_order.stet -o tmp/order && tmp/order
-import ../test/rule_order { refuse_a_chain }
+import ../timed/rule_order { refuse_a_chain }
 
 fn main() {
   for (limit, count) in [(7s, 5_000), (14s, 20_000)] {

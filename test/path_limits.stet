@@ -1,6 +1,6 @@
 // No call on paths may hang or crash, however long or tangled they are.
 import livegc { Error, Heap, Transition }
-import ./limits { run_within }
+import ../timed/limits { run_within }
 
 const tangled = "Cons.?* Cons.head {"Cons.? ".repeat(25)} Box.value"
 

@@ -1,4 +1,4 @@
-// Holds a call on paths to a time and to 2 GB, for the scripts in this folder.
+// Holds a call on paths to a time and to 2 GB.
 import livegc { Error }
 import tasks
 
